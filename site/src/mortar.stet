@@ -65,6 +65,21 @@ pub fn Mortar.pressed(self, row: Size) -> Mortar {
   }
 }
 
+// The mortar after each of the rows has been pressed in turn.
+pub fn Mortar.after(self, rows: [Size]) -> Mortar {
+  claim result.columns.size == @columns.size
+
+  // However long the grinding goes on, each column keeps all its blue and all its gray.
+  claim every at, column in @columns {
+    every color: Color { result.columns[at].weight(color) == column.weight(color) }
+  }
+
+  last = rows.last() else return copy self
+  @after(rows[..rows.size - 1]).pressed(last)
+}
+
+pub fn Mortar.has_grit(self) -> Bool { @columns.any(column => column.has_grit()) }
+
 pub fn Mortar.outcome(self) -> Outcome {
   // An order is filled just when every jar has enough blue of its grade, and no gray.
   claim (result == :filled) == every column in @columns {
@@ -74,7 +89,7 @@ pub fn Mortar.outcome(self) -> Outcome {
     }
   }
 
-  if @columns.any(column => column.has_grit()) { return :spoiled }
+  if @has_grit() { return :spoiled }
   if @columns.all(column => column.shortfall() == 0) { return :filled }
   if @pressable_rows().is_empty() { :stuck } else { :grinding }
 }
