@@ -1,0 +1,80 @@
+.workshop {
+  display: grid;
+  grid-template:
+    "header header" auto
+    "stage order" auto
+    "stage controls" auto
+    "stage painting" minmax(0, 1fr)
+    / minmax(0, 1fr) 390px;
+  gap: 14px 22px;
+  max-width: 1320px;
+  height: 100dvh;
+  min-height: 640px;
+  max-height: 1000px;
+  margin: auto;
+  padding: 14px 24px 22px;
+}
+
+header { grid-area: header; display: flex; align-items: center; gap: 4px; }
+h1 { margin: 0 auto 0 0; color: var(--paper); font-size: 1.8rem; font-weight: 400; }
+h1 em { color: #86a2ff; }
+
+.stage {
+  grid-area: stage;
+  position: relative;
+  min-height: 0;
+  overflow: hidden;
+  border-radius: 14px;
+  background: radial-gradient(ellipse at 55% 40%, #4a3826, #251c15 75%);
+}
+
+.order, .verdict { border-radius: 10px; background: var(--paper); color: var(--ink); }
+
+.order { grid-area: order; padding: 16px 20px; }
+.order h2 { margin: 0 0 4px; color: var(--lapis); font-size: 1.55rem; }
+.eyebrow, dt { margin: 0; color: var(--faded-ink); font-size: 0.75rem; letter-spacing: 0.12em; text-transform: uppercase; }
+.note { min-height: 4.05em; margin: 0; line-height: 1.35; }
+dl { display: flex; gap: 28px; margin: 10px 0 0; padding-top: 8px; border-top: 1px solid #d6c7a4; }
+dl div { display: flex; align-items: baseline; gap: 8px; }
+dd { margin: 0; font-size: 1.5rem; font-weight: 700; font-variant-numeric: lining-nums; }
+
+.controls { grid-area: controls; display: flex; gap: 8px; }
+.controls button { flex: 1 1 auto; min-height: 44px; }
+
+.ending { position: absolute; inset: 14px 14px auto; display: flex; justify-content: center; pointer-events: none; }
+
+.verdict {
+  display: flex;
+  align-items: center;
+  gap: 24px;
+  padding: 12px 16px 12px 20px;
+  border: 3px solid #c8553a;
+  box-shadow: 0 10px 40px #000a;
+  pointer-events: auto;
+}
+
+.verdict.won { border-color: #d9a52c; }
+.verdict h3 { margin: 0; color: inherit; font-size: 1.35rem; }
+.verdict p { margin: 0; }
+.verdict button { flex: none; min-height: 44px; }
+
+@media (max-width: 860px) {
+  .workshop {
+    grid-template: "header" "order" "stage" "controls" "painting" / minmax(0, 1fr);
+    gap: 10px;
+    height: auto;
+    max-height: none;
+    padding: 8px 8px 20px;
+  }
+
+  h1 { font-size: 1.25rem; }
+  .stage :global(svg) { height: auto; max-height: 62dvh; }
+  .order { padding: 10px 14px 6px; }
+  .order h2 { font-size: 1.25rem; }
+  .note { min-height: 0; font-size: 0.92rem; }
+  dl { margin-top: 6px; padding-top: 2px; }
+  dd { font-size: 1.2rem; }
+  .ending { inset: 6px 6px auto; }
+  .verdict { gap: 12px; padding: 8px 10px 8px 14px; font-size: 0.9rem; }
+  .verdict h3 { font-size: 1.1rem; }
+}

@@ -1,0 +1,18 @@
+/* The benchtop runs out to the edges of the stage, which clips it. */
+svg { display: block; width: 100%; height: 100%; overflow: visible; user-select: none; }
+
+.benchtop { fill: #4a2f1b; }
+.bench-edge { fill: #7a5231; }
+.leg { fill: #5d3c22; stroke: #2a190c; stroke-width: 2; }
+.hollow { fill: url(#hollow); }
+.wall { fill: url(#porphyry); stroke: #351a15; stroke-width: 2.5; stroke-linejoin: round; }
+.wedge { fill: #a5762a; }
+
+.pestle { cursor: pointer; outline: none; touch-action: manipulation; -webkit-tap-highlight-color: transparent; }
+.reach { fill: transparent; stroke-width: 3; }
+.shaft { fill: #e6d7b8; stroke: #6a573a; stroke-width: 2; }
+.knob { fill: url(#brass); stroke: #6b4d16; stroke-width: 2; }
+.pestle text { fill: var(--ink); font-size: 20px; }
+.pestle:focus-visible .reach { stroke: #e09a1e; }
+.pestle[aria-disabled="true"] { cursor: default; opacity: 1; }
+.pestle[aria-disabled="true"] .ram { filter: sepia(0.6) brightness(0.55); }

@@ -1,0 +1,18 @@
+// Helpers for the page tests.
+import test_tabs { BrowserTab, css }
+
+// Rows are numbered from 1, as they are on the page.
+pub fn press_rows(tab: BrowserTab, rows: [Int]) {
+  for row in rows { tab.click("Press row {row}") }
+}
+
+// The sizes that are drawn in a column, from the bottom up. Columns are numbered from 1.
+pub fn stack(tab: BrowserTab, column: Int) -> List<Text> {
+  tab.texts(css(".stack:nth-of-type({column}) .stone"))
+}
+
+pub fn jars(tab: BrowserTab) -> List<Text> { tab.texts(css(".tag .count")) }
+
+pub fn scores(tab: BrowserTab) -> List<Text> { tab.texts(css(".order dd")) }
+
+pub fn verdict(tab: BrowserTab) -> List<Text> { tab.texts(css(".verdict h3, .verdict p")) }
