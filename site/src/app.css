@@ -51,7 +51,10 @@ dd { margin: 0; font-size: 1.5rem; font-weight: 700; font-variant-numeric: linin
   border: 3px solid #c8553a;
   box-shadow: 0 10px 40px #000a;
   pointer-events: auto;
+  animation: arrive 250ms ease-out;
 }
+
+@keyframes arrive { from { opacity: 0; translate: 0 -12px; } }
 
 .verdict.won { border-color: #d9a52c; }
 .verdict h3 { margin: 0; color: inherit; font-size: 1.35rem; }

@@ -11,7 +11,9 @@ view Page() {
     <section class="stage">
       <Bench/>
       <div class="ending" role="status">
-        if words.verdict(game.attempt) is some(verdict) { <Ending verdict={verdict}/> }
+        if game.tumbling is none and words.verdict(game.attempt) is some(verdict) {
+          <Ending verdict={verdict}/>
+        }
       </div>
     </section>
     <Controls/>

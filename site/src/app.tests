@@ -1,4 +1,4 @@
-import test_tabs { css, open_tab }
+import test_tabs { css, open_tab, wait }
 import ./playing { jars, press_rows, scores, stack, verdict }
 
 with test_tabs
@@ -45,5 +45,34 @@ test "a press that breaks nothing isn't counted, and nor is one after the order 
   expect scores(tab) == ["1", "2"]
   tab.press_in("Press row 3", "enter")
   tab.press_in("Press row 1", "space")
+  wait(1s)
   expect scores(tab) == ["2", "2"] and jars(tab) == ["3/3"]
+}
+
+test "the jar and the verdict wait for the pieces to land" {
+  tab = open_tab("/")
+  press_rows(tab, [1])
+  tab.click("Press row 1")
+  expect tab.texts(css(".breaking")) == ["6"] and tab.texts(css(".sifting")) == ["3", "3"]
+  expect jars(tab) == ["1/3"] and verdict(tab).is_empty()
+  wait(1s)
+  expect tab.count(css(".sifting")) == 0
+  expect jars(tab) == ["3/3"] and verdict(tab).size == 2
+}
+
+test "a press that's undone while its pieces fall leaves nothing behind" {
+  tab = open_tab("/")
+  press_rows(tab, [1])
+  tab.click("Press row 1")
+  tab.click("Undo")
+  expect stack(tab, 2) == ["6", "7", "6"]
+  wait(1s)
+  expect jars(tab) == ["1/3"] and verdict(tab).is_empty()
+}
+
+test "with reduced motion, the pieces land at once" {
+  tab = open_tab("/")
+  tab.set_reduced_motion(true)
+  tab.click("Press row 1")
+  expect jars(tab) == ["1/3"] and stack(tab, 2) == ["6", "7", "6"]
 }

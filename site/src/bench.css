@@ -6,7 +6,6 @@ svg { display: block; width: 100%; height: 100%; overflow: visible; user-select:
 .leg { fill: #5d3c22; stroke: #2a190c; stroke-width: 2; }
 .hollow { fill: url(#hollow); }
 .wall { fill: url(#porphyry); stroke: #351a15; stroke-width: 2.5; stroke-linejoin: round; }
-.wedge { fill: #a5762a; }
 
 .pestle { cursor: pointer; outline: none; touch-action: manipulation; -webkit-tap-highlight-color: transparent; }
 .reach { fill: transparent; stroke-width: 3; }
@@ -15,4 +14,7 @@ svg { display: block; width: 100%; height: 100%; overflow: visible; user-select:
 .pestle text { fill: var(--ink); font-size: 20px; }
 .pestle:focus-visible .reach { stroke: #e09a1e; }
 .pestle[aria-disabled="true"] { cursor: default; opacity: 1; }
-.pestle[aria-disabled="true"] .ram { filter: sepia(0.6) brightness(0.55); }
+.pestle[aria-disabled="true"] .ram:not(.striking) { filter: sepia(0.6) brightness(0.55); }
+.ram.striking { animation: strike 420ms ease-out; }
+
+@keyframes strike { 25% { translate: 26px 0; } }

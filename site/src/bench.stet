@@ -1,8 +1,7 @@
 // Draws the workbench: the mortar in cross-section, its pestles and stones, and the jars below.
 import ./game
 import ./layout { Layout, bench_y, rim_y }
-import ./mortar { Mortar }
-import ./stone { Stone }
+import ./stacks { RestingStones, TumblingStones }
 import ./vessels { JarClip, Outlet }
 import ./words
 
@@ -10,16 +9,20 @@ const left_edge = -136.0
 const right_margin = 66.0
 
 pub view Bench() {
-  live layout = Layout(game.mortar)
+  live layout = Layout(game.landed)
   width = @layout.width() + right_margin - left_edge
 
   <svg viewBox="{left_edge} {rim_y - 22.0} {width} 586" role="group" aria-label="The mortar">
     <Paints/>
+    <Bowl width={@layout.width()}/>
     <g aria-hidden="true">
-      <Bowl width={@layout.width()}/>
-      <Stones mortar={game.mortar} layout={@layout}/>
+      if game.tumbling is some(stroke) {
+        <TumblingStones key={game.attempt.presses.size} stroke={stroke}/>
+      } else {
+        <RestingStones mortar={game.mortar}/>
+      }
     </g>
-    for at, column in game.mortar.columns key at {
+    for at, column in game.landed.columns key at {
       <g
         class="outlet"
         role="img"
@@ -29,7 +32,9 @@ pub view Bench() {
         <Outlet column={column}/>
       </g>
     }
-    for row in 0..game.mortar.height() { <Pestle row={row} layout={@layout}/> }
+    for row in 0..max(game.mortar.height(), game.landed.height()) {
+      <Pestle row={row} layout={@layout}/>
+    }
   </svg>
 }
 
@@ -74,23 +79,9 @@ view Bowl(width: F64) {
   <path class="wall" d={wall_outline(width)}/>
 }
 
-view Stones(mortar: Mortar, layout: Layout) {
-  for at, column in mortar.columns key at {
-    <g class="stack">
-      for row, lump in column.stack key row {
-        <g transform="translate({layout.x(at)} {layout.y(row)})">
-          <Stone lump={lump} cell={layout.cell}/>
-          if mortar.breaks(at, row) {
-            <path class="wedge" d="M{-layout.cell.width / 2.0 - 5.0} -6 l9 6 l-9 6 z"/>
-          }
-        </g>
-      }
-    </g>
-  }
-}
-
 // The whole row is the button.
 view Pestle(row: Size, layout: Layout) {
+  is_striking = game.tumbling is some(stroke) and stroke.row == row
   is_idle = game.outcome != :grinding or not game.mortar.can_press(row)
   height = layout.cell.height
 
@@ -114,7 +105,7 @@ view Pestle(row: Size, layout: Layout) {
       height={height}
       rx="12"
     />
-    <g class="ram">
+    <g class="ram" class.striking={is_striking} key={game.attempt.presses.size}>
       <path class="shaft" d="M-100 -7 L-34 -9 C-16 -17 2 -18 2 0 S-16 17 -34 9 L-100 7 z"/>
       <circle class="knob" cx="-106" r={min(21.0, height / 2.0 - 1.0)}/>
       <text x="-106">"{row + 1}"</text>

@@ -1,9 +1,10 @@
 // Helpers for the page tests.
-import test_tabs { BrowserTab, css }
+import test_tabs { BrowserTab, css, wait }
 
-// Rows are numbered from 1, as they are on the page.
+// Rows are numbered from 1, as they are on the page. It waits for the pieces to land.
 pub fn press_rows(tab: BrowserTab, rows: [Int]) {
   for row in rows { tab.click("Press row {row}") }
+  wait(1s)
 }
 
 // The sizes that are drawn in a column, from the bottom up. Columns are numbered from 1.
