@@ -22,10 +22,25 @@ h1 em { color: #86a2ff; }
 .stage {
   grid-area: stage;
   position: relative;
+  display: grid;
+  grid-template: minmax(0, 1fr) auto / minmax(0, 1fr);
   min-height: 0;
   overflow: hidden;
   border-radius: 14px;
   background: radial-gradient(ellipse at 55% 40%, #4a3826, #251c15 75%);
+}
+
+.caption {
+  display: grid;
+  place-content: center;
+  z-index: 1;
+  height: 3em;
+  margin: 0;
+  padding: 0 12px;
+  background: #33200f;
+  color: var(--paper);
+  line-height: 1.2;
+  text-align: center;
 }
 
 .order, .verdict { border-radius: 10px; background: var(--paper); color: var(--ink); }
@@ -71,7 +86,8 @@ dd { margin: 0; font-size: 1.5rem; font-weight: 700; font-variant-numeric: linin
   }
 
   h1 { font-size: 1.25rem; }
-  .stage :global(svg) { height: auto; max-height: 62dvh; }
+  .caption { height: 3.9em; font-size: 0.88rem; }
+  .drawing :global(svg) { height: auto; max-height: 62dvh; }
   .order { padding: 10px 14px 6px; }
   .order h2 { font-size: 1.25rem; }
   .note { min-height: 0; font-size: 0.92rem; }

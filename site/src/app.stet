@@ -9,7 +9,8 @@ view Page() {
     <header><h1>"Grinding for " <em>"Blue"</em></h1></header>
     <OrderCard/>
     <section class="stage">
-      <Bench/>
+      <div class="drawing"><Bench/></div>
+      <Caption/>
       <div class="ending" role="status">
         if game.tumbling is none and words.verdict(game.attempt) is some(verdict) {
           <Ending verdict={verdict}/>
@@ -32,6 +33,16 @@ view OrderCard() {
       <div><dt>"Par"</dt><dd>"{order.par}"</dd></div>
     </dl>
   </section>
+}
+
+view Caption() {
+  <p class="caption" aria-live="polite">
+    if game.forecast is some(stroke) {
+      {words.forecast(stroke)}
+    } else if game.attempt.presses.is_empty() {
+      "Point at a row to see what would break. Click or tap to press it."
+    }
+  </p>
 }
 
 view Controls() {

@@ -1,5 +1,5 @@
 import test_tabs { css, open_tab, wait }
-import ./playing { jars, press_rows, scores, stack, verdict }
+import ./playing { caption, jars, press_rows, scores, stack, verdict }
 
 with test_tabs
 
@@ -74,5 +74,33 @@ test "with reduced motion, the pieces land at once" {
   tab = open_tab("/")
   tab.set_reduced_motion(true)
   tab.click("Press row 1")
+  tab.hover(css("h1"))
   expect jars(tab) == ["1/3"] and stack(tab, 2) == ["6", "7", "6"]
+}
+
+test "pointing at a row forecasts its press, without making it" {
+  tab = open_tab("/")
+  tab.hover("Press row 2")
+  expect stack(tab, 2) == ["9", "4+3", "6"]
+  expect caption(tab) == "Row 2 breaks blue 7 into 4+3."
+  expect tab.texts(css(".gain")) == ["+1"]
+  tab.hover("Press row 3")
+  expect stack(tab, 2) == ["9", "7", "3+3"] and tab.texts(css(".gain")) == ["+2"]
+  tab.hover(css("h1"))
+  expect stack(tab, 2) == ["9", "7", "6"] and tab.count(css(".gain")) == 0
+  expect scores(tab) == ["0", "2"] and jars(tab) == ["0/3"]
+}
+
+test "the keyboard's focus forecasts too, and says when nothing would break" {
+  tab = open_tab("/")
+  press_rows(tab, [2])
+  tab.focus("Press row 2")
+  expect caption(tab) == "Nothing in row 2 has a larger lump on its right."
+}
+
+test "a tap leaves no forecast behind" {
+  tab = open_tab("/")
+  tab.tap("Press row 1")
+  wait(1s)
+  expect stack(tab, 2) == ["6", "7", "6"]
 }

@@ -9,7 +9,7 @@ const left_edge = -136.0
 const right_margin = 66.0
 
 pub view Bench() {
-  live layout = Layout(game.landed)
+  live layout = Layout(game.mortar)
   width = @layout.width() + right_margin - left_edge
 
   <svg viewBox="{left_edge} {rim_y - 22.0} {width} 586" role="group" aria-label="The mortar">
@@ -19,7 +19,8 @@ pub view Bench() {
       if game.tumbling is some(stroke) {
         <TumblingStones key={game.attempt.presses.size} stroke={stroke}/>
       } else {
-        <RestingStones mortar={game.mortar}/>
+        if game.forecast is some(stroke) { <Spotlight row={stroke.row} layout={@layout}/> }
+        <RestingStones mortar={game.mortar} forecast={game.forecast}/>
       }
     </g>
     for at, column in game.landed.columns key at {
@@ -30,9 +31,12 @@ pub view Bench() {
         transform="translate({@layout.x(at)} 0)"
       >
         <Outlet column={column}/>
+        if game.forecast is some(stroke) and words.gain(stroke, at) is some(gain) {
+          <Gain label={gain} is_grit={stroke.after.columns[at].has_grit()}/>
+        }
       </g>
     }
-    for row in 0..max(game.mortar.height(), game.landed.height()) {
+    for row in 0..game.mortar.height() {
       <Pestle row={row} layout={@layout}/>
     }
   </svg>
@@ -79,7 +83,28 @@ view Bowl(width: F64) {
   <path class="wall" d={wall_outline(width)}/>
 }
 
-// The whole row is the button.
+view Spotlight(row: Size, layout: Layout) {
+  height = layout.cell.height
+
+  <rect
+    class="spotlight"
+    x="-8"
+    y={layout.y(row) - height / 2.0}
+    width={layout.width() + 16.0}
+    height={height}
+    rx="10"
+  />
+}
+
+view Gain(label: Str, is_grit: Bool) {
+  <g class="gain" class.grit={is_grit} transform="translate(0 132)">
+    <rect x="-32" y="-16" width="64" height="32" rx="16"/>
+    <text>{label}</text>
+  </g>
+}
+
+// The whole row is the button. A click doesn't give it the focus, or the row would stay aimed at
+// after a finger has left it.
 view Pestle(row: Size, layout: Layout) {
   is_striking = game.tumbling is some(stroke) and stroke.row == row
   is_idle = game.outcome != :grinding or not game.mortar.can_press(row)
@@ -93,6 +118,11 @@ view Pestle(row: Size, layout: Layout) {
     aria-description={words.row_contents(game.mortar, row)}
     aria-disabled={is_idle}
     transform="translate(0 {layout.y(row)})"
+    on.pointerenter={game.aim(row)}
+    on.pointerleave={game.stop_aiming(row)}
+    on.focus={game.aim(row)}
+    on.blur={game.stop_aiming(row)}
+    on.mousedown={event.prevent_default()}
     on.click={game.press(row)}
     on.keydown.enter={game.press(row)}
     on.keydown.space.prevent={game.press(row)}

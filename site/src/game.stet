@@ -16,6 +16,24 @@ pub var tumbling: Stroke? = none
 // The jars wait for the falling pieces to land.
 pub live landed = if @tumbling is some(stroke) { stroke.before } else { @mortar }
 
+// The row that has the pointer or the keyboard's focus, and what pressing it would do.
+pub var aimed_row: Size? = none
+
+pub live forecast: Stroke? = if @aimed_row is some(row)
+    and @tumbling is none
+    and @outcome == :grinding
+    and row < @mortar.height() {
+  Stroke(@mortar, row)
+} else {
+  none
+}
+
+pub fn aim(row: Size) { @aimed_row = row }
+
+pub fn stop_aiming(row: Size) {
+  if @aimed_row == row { @aimed_row = none }
+}
+
 pub fn press(row: Size) {
   stroke = Stroke(@mortar, row)
   if @attempt.press(row) { show_tumble(stroke) }
@@ -42,6 +60,7 @@ pub fn start_over() {
 
 pub fn open_order(index: Size) {
   @order_index = index
+  @aimed_row = none
   @attempt = Attempt(orders[index])
   @tumbling = none
 }

@@ -4,6 +4,7 @@ import test_tabs { BrowserTab, css, wait }
 // Rows are numbered from 1, as they are on the page. It waits for the pieces to land.
 pub fn press_rows(tab: BrowserTab, rows: [Int]) {
   for row in rows { tab.click("Press row {row}") }
+  tab.hover(css("h1"))
   wait(1s)
 }
 
@@ -17,3 +18,5 @@ pub fn jars(tab: BrowserTab) -> List<Text> { tab.texts(css(".tag .count")) }
 pub fn scores(tab: BrowserTab) -> List<Text> { tab.texts(css(".order dd")) }
 
 pub fn verdict(tab: BrowserTab) -> List<Text> { tab.texts(css(".verdict h3, .verdict p")) }
+
+pub fn caption(tab: BrowserTab) -> Text { tab.texts(css(".caption")).join("") }

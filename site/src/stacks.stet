@@ -4,16 +4,26 @@ import ./lump { Lump }
 import ./mortar { Mortar }
 import ./stone { Stone }
 import ./stroke { Stroke }
+import ./words
+
+fn split(forecast: Stroke?, at: Size, row: Size) -> Text? {
+  stroke = try forecast
+  if stroke.row == row and stroke.before.breaks(at, row) {
+    words.split(stroke.pieces(at))
+  } else {
+    none
+  }
+}
 
 // A wedge points at each lump that a press would break.
-pub view RestingStones(mortar: Mortar) {
+pub view RestingStones(mortar: Mortar, forecast: Stroke?) {
   layout = Layout(mortar)
 
   for at, column in mortar.columns key at {
     <g class="stack">
       for row, lump in column.stack key row {
         <g transform="translate({layout.x(at)} {layout.y(row)})">
-          <Stone lump={lump} cell={layout.cell}/>
+          <Stone lump={lump} cell={layout.cell} split={split(forecast, at, row)}/>
           if mortar.breaks(at, row) {
             <path class="wedge" d="M{-layout.cell.width / 2.0 - 5.0} -6 l9 6 l-9 6 z"/>
           }

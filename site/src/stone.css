@@ -8,3 +8,5 @@
 .fleck { fill: var(--fleck); }
 
 text { fill: var(--figure); font-size: 27px; }
+.split { font-size: 23px; letter-spacing: -0.5px; }
+.crack { fill: none; stroke: #fff6dc; stroke-width: 2.5; stroke-linejoin: round; }

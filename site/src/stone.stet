@@ -46,8 +46,8 @@ fn polygon(points: [Point]) -> Text {
   points.map(point => "{point.x.to_fixed(1)},{point.y.to_fixed(1)}").join(" ")
 }
 
-// It's centered on the origin.
-pub view Stone(lump: Lump, cell: Cell = Cell { width: 90.0, height: 46.0 }) {
+// It's centered on the origin. A lump that's about to break shows a crack, and its `split`.
+pub view Stone(lump: Lump, cell: Cell = Cell { width: 90.0, height: 46.0 }, split: Str? = none) {
   outline = corners(lump, cell)
   face = outline.map(point => Point { x: point.x * 0.76 - 1.5, y: point.y * 0.66 - 1.5 })
 
@@ -59,6 +59,14 @@ pub view Stone(lump: Lump, cell: Cell = Cell { width: 90.0, height: 46.0 }) {
     for at, fleck in flecks(lump, cell) key at {
       <circle class="fleck" cx={fleck.x} cy={fleck.y} r={0.9 + F64(at % 3) * 0.4}/>
     }
-    <text>"{lump.size}"</text>
+    if split is some(sizes) {
+      <path
+        class="crack"
+        d="M2 {-cell.height / 2.0} l-5 7 l6 5 l-3 5 M-1 {cell.height / 2.0} l4 -7 l-6 -5 l3 -5"
+      />
+      <text class="split">{sizes}</text>
+    } else {
+      <text>"{lump.size}"</text>
+    }
   </g>
 }

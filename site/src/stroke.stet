@@ -13,6 +13,12 @@ pub fn Stroke.broken(self, at: Size) -> Lump? {
   if @before.breaks(at, @row) { @before.columns[at].stack[@row] } else { none }
 }
 
+// What that lump breaks into, with the chip first.
+pub fn Stroke.pieces(self, at: Size) -> List<Lump> {
+  lump = @broken(at) else return []
+  lump.pieces(@before.hammer(at, @row))
+}
+
 // The pieces that pass through the sieve of column `at`.
 pub fn Stroke.sifted(self, at: Size) -> List<Lump> {
   @after.columns[at].sifted[@before.columns[at].sifted.size..]

@@ -3,6 +3,7 @@ import ./attempt { Attempt }
 import ./column { Column }
 import ./lump { Lump }
 import ./mortar { Mortar }
+import ./stroke { Stroke }
 
 pub fn name(lump: Lump) -> Text { "{lump.color.name} {lump.size}" }
 
@@ -23,6 +24,32 @@ pub fn floor(column: Column) -> Text {
       "a sieve of size {grade}, over a jar with {column.pigment()} of {wanted} blue {grade}s{grit}"
     }
   }
+}
+
+pub fn split(pieces: [Lump]) -> Text { pieces.map(piece => "{piece.size}").join("+") }
+
+pub fn forecast(stroke: Stroke) -> Text {
+  var breaks = List<Text>()
+  for at in 0..stroke.before.columns.size {
+    if stroke.broken(at) is some(lump) {
+      breaks.push("{name(lump)} into {split(stroke.pieces(at))}")
+    }
+  }
+
+  if breaks.is_empty() {
+    return "Nothing in row {stroke.row + 1} has a larger lump on its right."
+  }
+
+  warning = if stroke.after.has_grit() { " Grit would fall into a jar!" } else { "" }
+  "Row {stroke.row + 1} breaks {breaks.join(", ")}.{warning}"
+}
+
+// What a press would add to the jar of column `at`, if anything.
+pub fn gain(stroke: Stroke, at: Size) -> Text? {
+  (before, after) = (stroke.before.columns[at], stroke.after.columns[at])
+  if before.floor is not :jar(_, _) or stroke.sifted(at).is_empty() { return none }
+  if after.has_grit() { return "grit!" }
+  if after.pigment() > before.pigment() { "+{after.pigment() - before.pigment()}" } else { "dust" }
 }
 
 pub data Verdict { title: Text, detail: Text }
