@@ -2,6 +2,7 @@ import icons { Icon }
 import ./bench { Bench }
 import ./game
 import ./orders { orders }
+import ./peacock { Painting }
 import ./words { Verdict }
 
 view Page() {
@@ -18,19 +19,21 @@ view Page() {
       </div>
     </section>
     <Controls/>
+    <Painting/>
   </main>
 }
 
 view OrderCard() {
   order = game.attempt.order
 
-  <section class="order">
+  <section class="order" id="order">
     <p class="eyebrow">"Order {game.order_index + 1} of {orders.size}"</p>
     <h2>{order.title}</h2>
     <p class="note">{order.note}</p>
     <dl>
       <div><dt>"Presses"</dt><dd>"{game.attempt.presses.size}"</dd></div>
       <div><dt>"Par"</dt><dd>"{order.par}"</dd></div>
+      if game.record.best(order.title) is some(best) { <div><dt>"Best"</dt><dd>"{best}"</dd></div> }
     </dl>
   </section>
 }

@@ -46,7 +46,7 @@ test "a press that breaks nothing isn't counted, and nor is one after the order 
   tab.press_in("Press row 3", "enter")
   tab.press_in("Press row 1", "space")
   wait(1s)
-  expect scores(tab) == ["2", "2"] and jars(tab) == ["3/3"]
+  expect scores(tab) == ["2", "2", "2"] and jars(tab) == ["3/3"]
 }
 
 test "the jar and the verdict wait for the pieces to land" {

@@ -6,6 +6,13 @@ pub type Attempt { pub readonly order: Order, pub readonly presses: List<Size> }
 
 pub fn Attempt.new(take order: Order) -> Attempt { Attempt { order, presses: [] } }
 
+// The presses may have come from storage, so any that the rules refuse are left out.
+pub fn Attempt.resumed(take order: Order, presses: [Size]) -> Attempt {
+  var attempt = Attempt(order)
+  for row in presses { _ = attempt.press(row) }
+  attempt
+}
+
 pub fn Attempt.mortar(self) -> Mortar { @order.mortar().after(@presses) }
 
 // Returns whether the press was made. One that would break nothing isn't, and so costs nothing.

@@ -1,12 +1,23 @@
 // The game that's being played, and all that can be done to it.
+import json { Json }
+import storage
 import ./attempt { Attempt }
 import ./orders { orders }
+import ./record { Record }
 import ./stroke { Stroke }
 
 const tumble_time = 900ms
 
-pub var order_index: Size = 0
-pub var attempt = Attempt(orders[0])
+// Where the player left off. It's only read as the page opens, so each tab plays its own game.
+data Bookmark { order_index: Size = 0, presses: List<Size> = [] } where order_index < orders.size
+Bookmark is Json
+
+live bookmark = storage.slot("bookmark", Bookmark {})
+live saved_record = storage.slot("record", Record())
+pub live record = @saved_record.value
+
+pub var order_index = @bookmark.value.order_index
+pub var attempt = Attempt.resumed(orders[@order_index], @bookmark.value.presses)
 pub live mortar = @attempt.mortar()
 pub live outcome = @mortar.outcome()
 
@@ -36,7 +47,9 @@ pub fn stop_aiming(row: Size) {
 
 pub fn press(row: Size) {
   stroke = Stroke(@mortar, row)
-  if @attempt.press(row) { show_tumble(stroke) }
+  if not @attempt.press(row) { return }
+  show_tumble(stroke)
+  save()
 }
 
 action show_tumble(stroke: Stroke) {
@@ -51,18 +64,34 @@ action show_tumble(stroke: Stroke) {
 pub fn undo() {
   @attempt.undo()
   @tumbling = none
+  save()
 }
 
 pub fn start_over() {
   @attempt = Attempt(@attempt.order)
   @tumbling = none
+  save()
 }
 
+// Choosing the order that's already open doesn't throw its presses away.
 pub fn open_order(index: Size) {
+  Window.scroll_into_view("order")
+  if index == @order_index { return }
   @order_index = index
   @aimed_row = none
   @attempt = Attempt(orders[index])
   @tumbling = none
+  save()
 }
 
-pub fn open_next() { open_order((@order_index + 1) % orders.size) }
+pub fn open_next() {
+  open_order(@record.order_after(@order_index) else (@order_index + 1) % orders.size)
+}
+
+fn save() {
+  @bookmark.set(Bookmark { order_index: @order_index, presses: @attempt.presses })
+  if @outcome == :filled {
+    finished = @attempt
+    @saved_record.change(it => it.enter(finished))
+  }
+}

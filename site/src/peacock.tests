@@ -1,0 +1,93 @@
+import test_tabs { BrowserTab, css, open_tab }
+import ./playing { caption, jars, press_rows, scores, stack, verdict }
+import ./search { shortest_route }
+
+with test_tabs
+
+fn feathers(tab: BrowserTab, medal: Str) -> List<Text> { tab.texts(css(".feather.{medal} text")) }
+
+test "filling an order paints its feather, par gilds it, and a worse grind takes nothing away" {
+  tab = open_tab("/")
+  expect feathers(tab, "unfilled").size == 18
+  press_rows(tab, [2, 1, 3])
+  expect feathers(tab, "filled") == ["1"] and scores(tab) == ["3", "2", "3"]
+  expect tab.is_visible("1 of 18 painted, 0 gilded")
+  tab.click("Start over")
+  press_rows(tab, [1, 1])
+  tab.click("Start over")
+  press_rows(tab, [2, 1, 3])
+  expect feathers(tab, "perfect") == ["1"] and scores(tab) == ["3", "2", "2"]
+  expect tab.is_visible("1 of 18 painted, 1 gilded")
+}
+
+test "grit is forecast, spoils the jar, paints nothing, and can be taken back" {
+  tab = open_tab("/")
+  tab.click("Order 3")
+  press_rows(tab, [1, 1])
+  tab.hover("Press row 1")
+  expect caption(tab) == "Row 1 breaks gray 7 into 3+4. Grit would fall into a jar!"
+  expect tab.texts(css(".gain")) == ["grit!"]
+  press_rows(tab, [1])
+  expect jars(tab) == ["grit"] and verdict(tab)[0] == "Grit in the jar"
+  expect feathers(tab, "unfilled").size == 18
+  tab.click("Take it back")
+  expect jars(tab) == ["3/4"] and stack(tab, 2) == ["7", "8"]
+}
+
+test "dust is forecast and doesn't count, which can leave an order stuck" {
+  tab = open_tab("/")
+  tab.click("Order 2")
+  press_rows(tab, [2])
+  tab.hover("Press row 2")
+  expect caption(tab) == "Row 2 breaks blue 10 into 2+8."
+  expect tab.texts(css(".gain")) == ["dust"]
+  press_rows(tab, [2, 2, 2, 2, 1])
+  expect jars(tab) == ["2/3"] and stack(tab, 2) == ["5"]
+  expect verdict(tab)[0] == "Nothing left to break"
+}
+
+test "a reload keeps the order, its presses and the painting" {
+  tab = open_tab("/")
+  press_rows(tab, [1, 1])
+  tab.click("Order 7")
+  press_rows(tab, [2])
+  tab.click("Order 7")
+  tab.reload()
+  expect tab.is_visible("Two Jars") and scores(tab) == ["1", "3"]
+  expect stack(tab, 3) == ["13", "5", "6"] and jars(tab) == ["1/1", "0/2"]
+  expect feathers(tab, "perfect") == ["1"]
+  tab.click("Undo")
+  tab.reload()
+  expect stack(tab, 3) == ["13", "11"]
+}
+
+test "two tabs play their own games, and paint the same peacock" {
+  (first, second) = (open_tab("/"), open_tab("/"))
+  second.click("Order 6")
+  press_rows(first, [1])
+  press_rows(second, [1])
+  press_rows(first, [1])
+  press_rows(second, [2])
+  expect first.is_visible("A First Pinch")
+  expect feathers(first, "perfect") == ["6", "1"] and feathers(second, "perfect") == ["6", "1"]
+}
+
+test "a damaged bookmark still opens a game" {
+  tab = open_tab("/")
+  tab.store(:local, "bookmark", each("nonsense", `{"order_index":18}`, `{"presses":[40,9]}`))
+  tab.reload()
+  expect tab.is_visible("A First Pinch") and scores(tab) == ["0", "2"]
+}
+
+test "playing every order in turn finishes the peacock" {
+  set_time_limit(120s)
+  tab = open_tab("/")
+  for order in orders {
+    expect tab.is_visible(order.title)
+    route = shortest_route(order.mortar()) else []
+    press_rows(tab, route.map(row => row + 1))
+    tab.click(css(".verdict button"))
+  }
+
+  expect tab.is_visible("18 of 18 painted, 18 gilded") and tab.count(css(".finished")) == 1
+}

@@ -1,0 +1,46 @@
+// What the player has achieved.
+import json { Json }
+import ./attempt { Attempt }
+import ./orders { Order, orders }
+
+pub type Medal = unfilled | filled | perfect
+
+// The fewest presses in which each order has been filled, by its title.
+pub type Record { fewest: Map<Text, Size> = Map() }
+pub Record is Json
+
+pub fn Record.new() -> Record { Record {} }
+
+pub fn Record.best(self, title: Str) -> Size? { @fewest.get(title) }
+
+pub fn Record.enter(edit self, attempt: Attempt) {
+  spec is_filled = attempt.mortar().outcome() == :filled
+  claim if not is_filled { identical(self, old self) }
+  claim if is_filled {
+    @best(attempt.order.title)
+      == min(old @best(attempt.order.title) else attempt.presses.size, attempt.presses.size)
+  }
+
+  // No best is ever lost or made worse.
+  claim every title, count in old @fewest { @best(title) is some(now) and now <= count }
+
+  if attempt.mortar().outcome() != :filled { return }
+  count = attempt.presses.size
+  @fewest[attempt.order.title] = min(@best(attempt.order.title) else count, count)
+}
+
+pub fn Record.medal(self, order: Order) -> Medal {
+  count = @best(order.title) else return :unfilled
+  if count <= order.par { :perfect } else { :filled }
+}
+
+pub fn Record.count(self, medal: Medal) -> Size { orders.count(order => @medal(order) == medal) }
+
+// The next order that's unfilled, going round to the start, or failing that the next that could be
+// bettered.
+pub fn Record.order_after(self, index: Size) -> Size? {
+  others = List.filled_by(orders.size - 1, step => (index + 1 + step) % orders.size)
+  others
+    .filter(other => @medal(orders[other]) != :perfect)
+    .min_by(other => Int(@medal(orders[other])))
+}

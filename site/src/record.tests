@@ -1,0 +1,21 @@
+import ./search { shortest_route }
+
+fn at_par(index: Size) -> Attempt {
+  Attempt.resumed(orders[index], shortest_route(orders[index].mortar()) else [])
+}
+
+test "the next order is an unfilled one, then one that's over par, and at last none" {
+  var record = Record()
+  record.enter(Attempt.resumed(orders[0], [1, 0, 2]))
+  record.enter(at_par(2))
+  expect record.order_after(1) == 3
+  expect record.order_after(17) == 1
+  for index in 1..orders.size { record.enter(at_par(index)) }
+  expect (record.count(:filled), record.count(:perfect)) == (1, 17)
+  expect record.order_after(9) == 0
+  expect record.order_after(0) is none
+}
+
+test "no two orders share a title, which is what a best is kept under" {
+  expect Set.of(orders.map(order => copy order.title)).size == orders.size
+}
