@@ -1,13 +1,28 @@
 import icons { Icon }
+import widgets/shortcuts
 import ./bench { Bench }
+import ./commands { commands, run }
 import ./game
+import ./help { Help }
 import ./orders { orders }
 import ./peacock { Painting }
 import ./words { Verdict }
 
 view Page() {
-  <main class="workshop dark">
-    <header><h1>"Grinding for " <em>"Blue"</em></h1></header>
+  var keys = shortcuts.Listener()
+  var shows_help = false
+
+  <main
+    class="workshop dark"
+    on.keydown={if @keys.press(event, commands) is some(move) { run(move) }}
+  >
+    <header>
+      <h1>"Grinding for " <em>"Blue"</em></h1>
+      <button class="ghost" aria-label="How to play" on.click={@shows_help = true}>
+        <Icon name={icons.book_open}/><span class="wide-only">"How to play"</span>
+      </button>
+    </header>
+    if @shows_help { <Help on.close={@shows_help = false}/> }
     <OrderCard/>
     <section class="stage">
       <div class="drawing"><Bench/></div>
@@ -40,7 +55,9 @@ view OrderCard() {
 
 view Caption() {
   <p class="caption" aria-live="polite">
-    if game.forecast is some(stroke) {
+    if game.hint is some(advice) {
+      {words.hint(advice, game.attempt)}
+    } else if game.forecast is some(stroke) {
       {words.forecast(stroke)}
     } else if game.attempt.presses.is_empty() {
       "Point at a row to see what would break. Click or tap to press it."
@@ -57,6 +74,9 @@ view Controls() {
     </button>
     <button disabled={is_untouched} on.click={game.start_over()}>
       <Icon name={icons.rotate_ccw}/>"Start over"
+    </button>
+    <button disabled={game.outcome == :filled} on.click={game.ask_for_hint()}>
+      <Icon name={icons.lightbulb}/>"Hint"
     </button>
   </section>
 }

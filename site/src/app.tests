@@ -104,3 +104,44 @@ test "a tap leaves no forecast behind" {
   wait(1s)
   expect stack(tab, 2) == ["6", "7", "6"]
 }
+
+test "a hint marks the next row, says how it stands with par, and goes at the next press" {
+  tab = open_tab("/")
+  tab.click("Order 4")
+  tab.click("Hint")
+  expect caption(tab) == "Try row 3. You can finish in 3 presses, at par."
+  expect tab.texts(css(".advised")) == ["3"]
+  press_rows(tab, [3])
+  expect caption(tab) == "" and tab.count(css(".advised")) == 0
+  tab.click("Order 1")
+  press_rows(tab, [2, 1])
+  tab.click("Hint")
+  expect caption(tab) == "Try row 1. You can finish in 1 press, 1 over par."
+}
+
+test "a hint at a dead end says how far to go back" {
+  tab = open_tab("/")
+  tab.click("Order 3")
+  press_rows(tab, [1, 1, 1])
+  tab.click("Hint")
+  expect caption(tab) == "The order can't be filled from here. Undo 2 presses."
+}
+
+test "the keys press, undo, start over, hint and move on" {
+  tab = open_tab("/")
+  for key in ["n", "9", "2", "1", "z"] { tab.press(key) }
+  expect stack(tab, 2) == ["9", "4", "6"] and scores(tab) == ["1", "2"]
+  for key in ["r", "h"] { tab.press(key) }
+  expect caption(tab) == "Try row 1. You can finish in 2 presses, at par."
+  for key in ["1", "1", "n"] { tab.press(key) }
+  expect tab.is_visible("What Is Left") and stack(tab, 2) == ["8", "5", "10"]
+}
+
+test "the help's pictures follow the rules, and keys don't reach the game behind it" {
+  tab = open_tab("/")
+  tab.click("How to play")
+  expect tab.texts(css(".rule .blue")) == ["8", "3", "5", "10", "7", "3"]
+  tab.press("1")
+  tab.click("Back to the mortar")
+  expect tab.count(css(".rule")) == 0 and scores(tab) == ["0", "2"]
+}

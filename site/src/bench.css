@@ -23,4 +23,7 @@ svg { display: block; width: 100%; height: 100%; overflow: visible; user-select:
 .pestle[aria-disabled="false"]:hover .ram { translate: -6px 0; }
 .ram.striking { animation: strike 420ms ease-out; }
 
+.advised .knob { stroke: #86a2ff; stroke-width: 4; filter: drop-shadow(0 0 8px #86a2ff); }
+.advised .reach { stroke: #3f66ff; stroke-dasharray: 7 7; }
+
 @keyframes strike { 25% { translate: 26px 0; } }

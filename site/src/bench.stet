@@ -112,6 +112,7 @@ view Pestle(row: Size, layout: Layout) {
 
   <g
     class="pestle"
+    class.advised={game.hint is some(:press(advised, _)) and advised == row}
     role="button"
     tabindex="0"
     aria-label="Press row {row + 1}"

@@ -1,6 +1,7 @@
 // The game that's being played, and all that can be done to it.
 import json { Json }
 import storage
+import ./advice { Advice, advise }
 import ./attempt { Attempt }
 import ./orders { orders }
 import ./record { Record }
@@ -39,6 +40,11 @@ pub live forecast: Stroke? = if @aimed_row is some(row)
   none
 }
 
+// The hint that was asked for, which lasts until the mortar changes.
+pub var hint: Advice? = none
+
+pub fn ask_for_hint() { @hint = advise(@attempt) }
+
 pub fn aim(row: Size) { @aimed_row = row }
 
 pub fn stop_aiming(row: Size) {
@@ -48,8 +54,8 @@ pub fn stop_aiming(row: Size) {
 pub fn press(row: Size) {
   stroke = Stroke(@mortar, row)
   if not @attempt.press(row) { return }
+  after_change()
   show_tumble(stroke)
-  save()
 }
 
 action show_tumble(stroke: Stroke) {
@@ -63,14 +69,12 @@ action show_tumble(stroke: Stroke) {
 
 pub fn undo() {
   @attempt.undo()
-  @tumbling = none
-  save()
+  after_change()
 }
 
 pub fn start_over() {
   @attempt = Attempt(@attempt.order)
-  @tumbling = none
-  save()
+  after_change()
 }
 
 // Choosing the order that's already open doesn't throw its presses away.
@@ -80,15 +84,16 @@ pub fn open_order(index: Size) {
   @order_index = index
   @aimed_row = none
   @attempt = Attempt(orders[index])
-  @tumbling = none
-  save()
+  after_change()
 }
 
 pub fn open_next() {
   open_order(@record.order_after(@order_index) else (@order_index + 1) % orders.size)
 }
 
-fn save() {
+fn after_change() {
+  @tumbling = none
+  @hint = none
   @bookmark.set(Bookmark { order_index: @order_index, presses: @attempt.presses })
   if @outcome == :filled {
     finished = @attempt

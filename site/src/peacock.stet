@@ -40,20 +40,14 @@ pub view Painting() {
   </figure>
 }
 
+// The feathers overlap, so the button is just the eye, though a click anywhere on one will do.
 view Feather(index: Size, reach: F64, angle: F64) {
   medal = game.record.medal(orders[index])
 
   <g
     class="feather {medal.name}"
-    role="button"
-    tabindex="0"
-    aria-label="Order {index + 1}"
-    aria-description="{orders[index].title}, {medal_words(medal)}"
-    aria-current={game.order_index == index}
     transform="rotate({angle}) translate(0 {-reach})"
     on.click={game.open_order(index)}
-    on.keydown.enter={game.open_order(index)}
-    on.keydown.space.prevent={game.open_order(index)}
   >
     <title>{orders[index].title}</title>
     <path
@@ -67,9 +61,19 @@ view Feather(index: Size, reach: F64, angle: F64) {
         d="M{barb * 3 - 26} {14 + barb * 11} L0 {32 + barb * 12} L{26 - barb * 3} {14 + barb * 11}"
       />
     }
-    <path class="halo" d="M0 -25 C26 -14 26 20 0 21 C-26 20 -26 -14 0 -25 z"/>
-    <circle class="eye" r="13.5"/>
-    <text transform="rotate({-angle})">"{index + 1}"</text>
+    <g
+      role="button"
+      tabindex="0"
+      aria-label="Order {index + 1}"
+      aria-description="{orders[index].title}, {medal_words(medal)}"
+      aria-current={game.order_index == index}
+      on.keydown.enter={game.open_order(index)}
+      on.keydown.space.prevent={game.open_order(index)}
+    >
+      <path class="halo" d="M0 -25 C26 -14 26 20 0 21 C-26 20 -26 -14 0 -25 z"/>
+      <circle class="eye" r="13.5"/>
+      <text transform="rotate({-angle})">"{index + 1}"</text>
+    </g>
   </g>
 }
 

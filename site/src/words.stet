@@ -1,4 +1,5 @@
 // Puts the state of the game into sentences.
+import ./advice { Advice }
 import ./attempt { Attempt }
 import ./column { Column }
 import ./lump { Lump }
@@ -50,6 +51,17 @@ pub fn gain(stroke: Stroke, at: Size) -> Text? {
   if before.floor is not :jar(_, _) or stroke.sifted(at).is_empty() { return none }
   if after.has_grit() { return "grit!" }
   if after.pigment() > before.pigment() { "+{after.pigment() - before.pigment()}" } else { "dust" }
+}
+
+pub fn hint(advice: Advice, attempt: Attempt) -> Text {
+  match advice {
+    :take_back(count) => "The order can't be filled from here. Undo {presses(count)}."
+    :press(row, remaining) => {
+      over = attempt.presses.size + remaining - attempt.order.par
+      pace = if over > 0 { "{over} over par" } else { "at par" }
+      "Try row {row + 1}. You can finish in {presses(remaining)}, {pace}."
+    }
+  }
 }
 
 pub data Verdict { title: Text, detail: Text }

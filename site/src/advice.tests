@@ -1,0 +1,24 @@
+import ./orders { orders }
+
+type Row = Int where 0 <= it <= 4
+type OrderIndex = Int where 0 <= it < 18
+
+test "following the hints fills the order, after any presses" (index: OrderIndex, rows: List<Row>) {
+  var attempt = Attempt.resumed(orders[index], rows.map(row => row))
+  if advise(attempt) is some(:take_back(presses)) {
+    for _ in 1..presses { attempt.undo() }
+    expect advise(attempt) == some(:take_back(1))
+    attempt.undo()
+  }
+
+  if advise(attempt) is some(:press(_, remaining)) {
+    for left in reverse 1..=remaining {
+      some(:press(row, said)) = advise(attempt) else panic("the hints ran out")
+      expect said == left
+      expect attempt.press(row)
+    }
+  }
+
+  expect attempt.mortar().outcome() == :filled
+  expect advise(attempt) is none
+}
