@@ -18,6 +18,9 @@ view Page() {
   >
     <header>
       <h1>"Grinding for " <em>"Blue"</em></h1>
+      <button class="ghost" aria-label="Today's order" on.click={game.open_market()}>
+        <Icon name={icons.calendar_days}/><span class="wide-only">"Today's order"</span>
+      </button>
       <button class="ghost" aria-label="How to play" on.click={@shows_help = true}>
         <Icon name={icons.book_open}/><span class="wide-only">"How to play"</span>
       </button>
@@ -42,7 +45,12 @@ view OrderCard() {
   order = game.attempt.order
 
   <section class="order" id="order">
-    <p class="eyebrow">"Order {game.order_index + 1} of {orders.size}"</p>
+    <p class="eyebrow">
+      match game.choice {
+        :feather(index) => "Order {index + 1} of {orders.size}"
+        :market(_) => "Market day"
+      }
+    </p>
     <h2>{order.title}</h2>
     <p class="note">{order.note}</p>
     <dl>
@@ -85,7 +93,9 @@ view Ending(verdict: Verdict) {
   <div class="verdict" class.won={game.outcome == :filled}>
     <div><h3>{verdict.title}</h3><p>{verdict.detail}</p></div>
     if game.outcome == :filled {
-      <button class="primary" on.click={game.open_next()}>"Next order"</button>
+      <button class="primary" on.click={game.open_next()}>
+        if game.choice is :market(_) { "The day before" } else { "Next order" }
+      </button>
     } else {
       <button class="primary" on.click={game.undo()}>"Take it back"</button>
     }

@@ -1,24 +1,26 @@
 // The game that's being played, and all that can be done to it.
 import json { Json }
+import locale
 import storage
+import time
 import ./advice { Advice, advise }
 import ./attempt { Attempt }
-import ./orders { orders }
+import ./choice { Choice }
 import ./record { Record }
 import ./stroke { Stroke }
 
 const tumble_time = 900ms
 
 // Where the player left off. It's only read as the page opens, so each tab plays its own game.
-data Bookmark { order_index: Size = 0, presses: List<Size> = [] } where order_index < orders.size
+data Bookmark { choice: Choice = :feather(0), presses: List<Size> = [] }
 Bookmark is Json
 
 live bookmark = storage.slot("bookmark", Bookmark {})
 live saved_record = storage.slot("record", Record())
 pub live record = @saved_record.value
 
-pub var order_index = @bookmark.value.order_index
-pub var attempt = Attempt.resumed(orders[@order_index], @bookmark.value.presses)
+pub var choice = @bookmark.value.choice
+pub var attempt = Attempt.resumed(@choice.order(), @bookmark.value.presses)
 pub live mortar = @attempt.mortar()
 pub live outcome = @mortar.outcome()
 
@@ -78,23 +80,36 @@ pub fn start_over() {
 }
 
 // Choosing the order that's already open doesn't throw its presses away.
-pub fn open_order(index: Size) {
+pub fn open(chosen: Choice) {
   Window.scroll_into_view("order")
-  if index == @order_index { return }
-  @order_index = index
+  if chosen == @choice { return }
+  @choice = chosen
   @aimed_row = none
-  @attempt = Attempt(orders[index])
+  @attempt = Attempt(chosen.order())
   after_change()
 }
 
+pub fn open_market() {
+  now = Clock.now()
+  open(:market(locale.local_date(now) else time.date(now)))
+}
+
+// Once there's nothing to add to the peacock, the market goes back day by day.
 pub fn open_next() {
-  open_order(@record.order_after(@order_index) else (@order_index + 1) % orders.size)
+  match @choice {
+    :feather(index) => if @record.order_after(index) is some(next) {
+      open(:feather(next))
+    } else {
+      open_market()
+    }
+    :market(day) => open(:market(day.plus_days(-1) else day))
+  }
 }
 
 fn after_change() {
   @tumbling = none
   @hint = none
-  @bookmark.set(Bookmark { order_index: @order_index, presses: @attempt.presses })
+  @bookmark.set(Bookmark { choice: @choice, presses: @attempt.presses })
   if @outcome == :filled {
     finished = @attempt
     @saved_record.change(it => it.enter(finished))

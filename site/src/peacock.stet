@@ -34,6 +34,7 @@ pub view Painting() {
       if unfilled == orders.size {
         "Each order paints a feather. Par gilds it."
       } else {
+        if unfilled == 0 { "Finished! " }
         "{orders.size - unfilled} of {orders.size} painted, {game.record.count(:perfect)} gilded"
       }
     </figcaption>
@@ -47,7 +48,7 @@ view Feather(index: Size, reach: F64, angle: F64) {
   <g
     class="feather {medal.name}"
     transform="rotate({angle}) translate(0 {-reach})"
-    on.click={game.open_order(index)}
+    on.click={game.open(:feather(index))}
   >
     <title>{orders[index].title}</title>
     <path
@@ -66,9 +67,9 @@ view Feather(index: Size, reach: F64, angle: F64) {
       tabindex="0"
       aria-label="Order {index + 1}"
       aria-description="{orders[index].title}, {medal_words(medal)}"
-      aria-current={game.order_index == index}
-      on.keydown.enter={game.open_order(index)}
-      on.keydown.space.prevent={game.open_order(index)}
+      aria-current={game.choice == :feather(index)}
+      on.keydown.enter={game.open(:feather(index))}
+      on.keydown.space.prevent={game.open(:feather(index))}
     >
       <path class="halo" d="M0 -25 C26 -14 26 20 0 21 C-26 20 -26 -14 0 -25 z"/>
       <circle class="eye" r="13.5"/>

@@ -1,4 +1,6 @@
-import test_tabs { BrowserTab, css, open_tab }
+import test_tabs { BrowserTab, css, open_blank_tab, open_tab }
+import time
+import ./market
 import ./playing { caption, jars, press_rows, scores, stack, verdict }
 import ./search { shortest_route }
 
@@ -74,7 +76,7 @@ test "two tabs play their own games, and paint the same peacock" {
 
 test "a damaged bookmark still opens a game" {
   tab = open_tab("/")
-  tab.store(:local, "bookmark", each("nonsense", `{"order_index":18}`, `{"presses":[40,9]}`))
+  tab.store(:local, "bookmark", each("nonsense", `{"choice":{"feather":18}}`, `{"presses":[40,9]}`))
   tab.reload()
   expect tab.is_visible("A First Pinch") and scores(tab) == ["0", "2"]
 }
@@ -89,5 +91,24 @@ test "playing every order in turn finishes the peacock" {
     tab.click(css(".verdict button"))
   }
 
-  expect tab.is_visible("18 of 18 painted, 18 gilded") and tab.count(css(".finished")) == 1
+  expect tab.texts(css(".finished figcaption")) == ["Finished! 18 of 18 painted, 18 gilded"]
+  expect tab.texts(css(".eyebrow")) == ["Market day"]
+}
+
+test "today's order survives a reload, paints no feather, and leads to the day before" {
+  tab = open_blank_tab()
+  tab.set_time_zone("UTC")
+  tab.visit("/")
+  today = time.date(Clock.now())
+  order = market.order_for(today)
+  route = (shortest_route(order.mortar()) else []).map(row => row + 1)
+  tab.click("Today's order")
+  press_rows(tab, route[..1])
+  tab.reload()
+  tab.click("Today's order")
+  expect tab.is_visible(order.title) and scores(tab) == ["1", "{order.par}"]
+  press_rows(tab, route[1..])
+  expect verdict(tab)[0] == "A perfect grind" and feathers(tab, "unfilled").size == 18
+  tab.click("The day before")
+  expect tab.is_visible(market.order_for(today.plus_days(-1) else today).title)
 }

@@ -1,0 +1,100 @@
+// Makes a new order for each day, which is the same for everyone.
+import random { Rng }
+import time { Date }
+import ./column { Column, Floor }
+import ./lump { Lump, LumpSize, blue, gray }
+import ./mortar { Mortar }
+import ./orders { Order }
+import ./search { Visit, explore }
+
+// A mortar with more positions than this would be slow to search, and hard to think about.
+const most_positions = 250
+const most_rows = 7
+const most_wanted = 5
+
+const months =
+  "January February March April May June July August September October November December"
+
+// It tips out stones at random until they make a good puzzle.
+pub fn order_for(day: Date) -> Order {
+  var chance = random.new(day.day_number())
+  par = chance.between(4, 7)
+  loop {
+    if set_order(random_mortar(edit chance), par) is some(mortar) {
+      return Order {
+        title: "{day.day} {months.words().list()[day.month - 1]} {day.year}",
+        note: "A new sack of stone comes to market every day, and every painter gets the same one.",
+        par,
+        columns: mortar.columns,
+      }
+    }
+  }
+}
+
+// Its jars want more than they could ever get, so that a search of it goes on to the end.
+fn random_mortar(edit chance: Rng) -> Mortar {
+  var columns: List<Column> = [
+    Column(:solid, chance.sample([2, 3, 4, 5, 6, 7, 8], 3).map(size => gray(size))),
+  ]
+  if chance.chance(0.4) {
+    columns.push(random_column(edit chance, :pail(2), blue_share: 0.15))
+  }
+
+  for _ in 0..2 {
+    floor = Floor.jar(grade: chance.between(2, 5), wanted: Int.max_value())
+    columns.push(random_column(edit chance, floor, blue_share: 0.7))
+  }
+
+  Mortar { columns }
+}
+
+fn random_column(edit chance: Rng, floor: Floor, blue_share: F64) -> Column {
+  lumps = List.filled_by(3, _ => {
+    size = chance.between(floor.mark() + 1, 15)
+    if chance.chance(blue_share) { blue(size) } else { gray(size) }
+  })
+
+  Column(floor, lumps)
+}
+
+// Orders just what some `par` presses yield, provided that no fewer presses yield as much.
+fn set_order(start: Mortar, par: Size) -> Mortar? {
+  visits = explore(start, limit: most_positions)
+  if visits.size >= most_positions or visits.any(visit => visit.mortar.height() > most_rows) {
+    return none
+  }
+
+  shorter = visits.filter(visit => visit.route.size < par)
+  goal = try visits.first_where(visit => {
+    visit.route.size == par
+      and is_interesting(start, visit)
+      and not shorter.any(other => yields_as_much(other.mortar, visit.mortar))
+  })
+
+  Mortar {
+    columns: List.filled_by(
+      start.columns.size,
+      at => wanting(start.columns[at], goal.mortar.columns[at].pigment()),
+    ),
+  }
+}
+
+// Each jar gets a few pieces, from several rows, and the first press only prepares the way.
+fn is_interesting(start: Mortar, visit: Visit) -> Bool {
+  jars = visit.mortar.columns.filter(column => column.floor is :jar(_, _))
+  jars.all(jar => 2 <= jar.pigment() <= most_wanted)
+    and Set.of(visit.route).size >= 3
+    and yields_as_much(start, start.pressed(visit.route[0]))
+}
+
+fn yields_as_much(mortar: Mortar, other: Mortar) -> Bool {
+  for at, column in mortar.columns {
+    if column.shortfall() > other.columns[at].shortfall() { return false }
+  }
+
+  true
+}
+
+fn wanting(column: Column, wanted: Int) -> Column {
+  if column.floor is :jar(grade, _) { Column(:jar(grade, wanted), column.stack) } else { column }
+}
