@@ -6,6 +6,7 @@ import ./game
 import ./help { Help }
 import ./orders { orders }
 import ./peacock { Painting }
+import ./sound
 import ./words { Verdict }
 
 view Page() {
@@ -23,6 +24,14 @@ view Page() {
       </button>
       <button class="ghost" aria-label="How to play" on.click={@shows_help = true}>
         <Icon name={icons.book_open}/><span class="wide-only">"How to play"</span>
+      </button>
+      <button
+        class="ghost icon"
+        aria-label="Sound"
+        aria-pressed={not sound.is_muted}
+        on.click={sound.toggle()}
+      >
+        <Icon name={if sound.is_muted { icons.volume_x } else { icons.volume_2 }}/>
       </button>
     </header>
     if @shows_help { <Help on.close={@shows_help = false}/> }

@@ -145,3 +145,11 @@ test "the help's pictures follow the rules, and keys don't reach the game behind
   tab.click("Back to the mortar")
   expect tab.count(css(".rule")) == 0 and scores(tab) == ["0", "2"]
 }
+
+test "the sound stays off once it's turned off" {
+  tab = open_tab("/")
+  expect tab.attribute("Sound", "aria-pressed") == "true"
+  tab.click("Sound")
+  tab.reload()
+  expect tab.attribute("Sound", "aria-pressed") == "false"
+}

@@ -7,6 +7,7 @@ import ./advice { Advice, advise }
 import ./attempt { Attempt }
 import ./choice { Choice }
 import ./record { Record }
+import ./sound
 import ./stroke { Stroke }
 
 const tumble_time = 900ms
@@ -63,10 +64,14 @@ pub fn press(row: Size) {
 action show_tumble(stroke: Stroke) {
   restart if running
 
-  if Window.matches_media("(prefers-reduced-motion: reduce)") { return }
-  @tumbling = stroke
-  await sleep(tumble_time)
-  @tumbling = none
+  sound.strike(stroke)
+  if not Window.matches_media("(prefers-reduced-motion: reduce)") {
+    @tumbling = stroke
+    await sleep(tumble_time)
+    @tumbling = none
+  }
+
+  sound.land(stroke)
 }
 
 pub fn undo() {
@@ -107,6 +112,7 @@ pub fn open_next() {
 }
 
 fn after_change() {
+  show_tumble.stop()
   @tumbling = none
   @hint = none
   @bookmark.set(Bookmark { choice: @choice, presses: @attempt.presses })
