@@ -14,8 +14,6 @@
   --alarm: #f58f74;
 }
 
-body { background: #1b1511; }
-
 svg text {
   font-family: "Avenir Next", "Segoe UI", system-ui, "Liberation Sans", sans-serif;
   font-weight: 700;

@@ -87,7 +87,7 @@ dd { margin: 0; font-size: 1.5rem; font-weight: 700; font-variant-numeric: linin
 
   h1 { font-size: 1.25rem; }
   .caption { height: 3.9em; font-size: 0.88rem; }
-  .drawing :global(svg) { height: auto; max-height: 62dvh; }
+  .drawing :global(svg) { height: auto; max-height: max(62dvh, 330px); }
   .order { padding: 10px 14px 6px; }
   .order h2 { font-size: 1.25rem; }
   .note { min-height: 0; font-size: 0.92rem; }

@@ -100,7 +100,15 @@ view Controls() {
 
 view Ending(verdict: Verdict) {
   <div class="verdict" class.won={game.outcome == :filled}>
-    <div><h3>{verdict.title}</h3><p>{verdict.detail}</p></div>
+    <div>
+      <h3>{verdict.title}</h3>
+      <p>{verdict.detail}</p>
+      if game.outcome == :filled
+          and game.choice is :feather(_)
+          and game.record.count(:unfilled) == 0 {
+        <p><strong>"The peacock is finished!"</strong></p>
+      }
+    </div>
     if game.outcome == :filled {
       <button class="primary" on.click={game.open_next()}>
         if game.choice is :market(_) { "The day before" } else { "Next order" }

@@ -153,3 +153,48 @@ test "the sound stays off once it's turned off" {
   tab.reload()
   expect tab.attribute("Sound", "aria-pressed") == "false"
 }
+
+test "the keys still work after the button that had the focus has gone" {
+  tab = open_tab("/")
+  press_rows(tab, [1])
+  tab.click("Undo")
+  tab.press("1")
+  tab.press("1")
+  wait(1s)
+  tab.click("Next order")
+  tab.press("1")
+  expect scores(tab) == ["1", "3"]
+}
+
+test "the powder stands as high as the jar is full" {
+  tab = open_tab("/")
+  press_rows(tab, [3])
+
+  // Two thirds of the jar's 74 units, above a bench at 186, is at 136.7.
+  expect (tab.attribute(css(".powder"), "style") else "").contains("136.6")
+}
+
+test "a chain of breaks is forecast and drawn from the row before the press" {
+  tab = open_tab("/")
+  tab.click("Order 12")
+  tab.hover("Press row 2")
+  expect caption(tab) == "Row 2 breaks gray 12 into 4+8, blue 15 into 12+3."
+  expect tab.count(css(".wedge")) == 5
+  press_rows(tab, [2, 1])
+  expect stack(tab, 2) == ["4", "8", "11"] and stack(tab, 3) == ["5", "9", "12", "5"]
+  expect tab.texts(css(".pail .gray")) == ["2", "3"] and jars(tab) == ["1/2"]
+  expect tab.attribute("Press row 3", "aria-description") == "gray 2, gray 11, blue 12"
+  expect tab.count(css(".wedge")) == 6 and verdict(tab).is_empty()
+}
+
+test "the widest order fits a phone" {
+  tab = open_tab("/")
+  tab.resize(340, 700)
+  tab.click("Order 18")
+  expect not tab.overflows_horizontally(css("html"))
+}
+
+test "clicking about at random breaks nothing" {
+  set_time_limit(120s)
+  open_tab("/").run_random_steps(80)
+}

@@ -157,7 +157,7 @@ pub const orders: List<Order> = [
   },
   Order {
     title: "The Distant Hills",
-    note: "What you do on the left reaches the far jar two presses later.",
+    note: "What you do on the left takes a while to reach the far jar.",
     par: 6,
     columns: [
       Column(:solid, [gray(7), gray(3), gray(4)]),

@@ -18,7 +18,7 @@ figcaption { margin: 0; color: var(--faded-ink); font-size: 0.92rem; font-style:
 
 .feather { cursor: pointer; }
 [role="button"] { outline: none; }
-.feather * { transition: fill 1.2s, stroke 1.2s; }
+.vane, .barbs, .halo { transition: fill 1.2s; }
 .unfilled { --vane: #f6eeda; --line: #b59b6c; --barb: #d9c8a2; --halo: #ecdfc0; --eye: #fbf6e9; --figure: #6d5b41; }
 .filled, .perfect { --vane: #2445c2; --line: #101f63; --barb: #6f8ff5; --halo: #2ba3a3; --eye: #101f63; --figure: #fff; }
 .perfect { --halo: #f0c24f; --barb: #d9b95f; }
@@ -28,11 +28,10 @@ figcaption { margin: 0; color: var(--faded-ink); font-size: 0.92rem; font-style:
 .halo { fill: var(--halo); stroke: var(--line); }
 .eye { fill: var(--eye); }
 text { fill: var(--figure); font-size: 14px; }
-.feather:hover .halo, :focus-visible .halo { stroke: #c8402a; stroke-width: 3; transition: none; }
+.feather:hover .halo, :focus-visible .halo { stroke: #c8402a; stroke-width: 3; }
 [aria-current="true"] { --eye: #c8402a; --figure: #fff; }
-[aria-current="true"] :is(.eye, text) { transition: none; }
 
-.bird { pointer-events: none; stroke-linecap: round; stroke-linejoin: round; }
+.bird { filter: drop-shadow(0 0 1px #fff6dc) drop-shadow(0 0 1px #fff6dc) drop-shadow(0 0 1px #fff6dc); pointer-events: none; stroke-linecap: round; stroke-linejoin: round; }
 .legs { fill: none; stroke: #7a5a2c; stroke-width: 2.2; }
 .wings { fill: #1f8585; stroke: #0e4545; stroke-width: 1.3; }
 .breast { fill: #2f58e6; stroke: #101f63; stroke-width: 1.3; }

@@ -47,6 +47,7 @@ view Feather(index: Size, reach: F64, angle: F64) {
 
   <g
     class="feather {medal.name}"
+    role="presentation"
     transform="rotate({angle}) translate(0 {-reach})"
     on.click={game.open(:feather(index))}
   >

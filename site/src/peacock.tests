@@ -82,12 +82,13 @@ test "a damaged bookmark still opens a game" {
 }
 
 test "playing every order in turn finishes the peacock" {
-  set_time_limit(120s)
+  set_time_limit(240s)
   tab = open_tab("/")
   for order in orders {
     expect tab.is_visible(order.title)
     route = shortest_route(order.mortar()) else []
     press_rows(tab, route.map(row => row + 1))
+    expect tab.is_visible("The peacock is finished!") == (order.title == "The Masterpiece")
     tab.click(css(".verdict button"))
   }
 

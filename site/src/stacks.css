@@ -8,7 +8,7 @@
 .shifting.jolted { animation: shift 380ms var(--blow) backwards, jolt 200ms var(--blow); }
 .piece { animation: part 520ms ease-out var(--blow) backwards; }
 .breaking { opacity: 0; animation: hold var(--blow); }
-.sifting { opacity: 0; animation: sift 600ms var(--blow); }
+.sifting { opacity: 0; filter: drop-shadow(0 0 2px #fff) drop-shadow(0 0 2px #fff); animation: sift 600ms var(--blow); }
 
 .splinter { opacity: 0; animation: fly 380ms ease-out var(--blow); }
 .splinter.blue { fill: #2a4fd0; }
@@ -43,7 +43,7 @@
 
 @keyframes sift {
   0% { opacity: 1; translate: 0 var(--from); animation-timing-function: ease-out; }
-  30% { translate: calc(var(--side) * 32px) calc(var(--from) - 12px); scale: 0.85; animation-timing-function: ease-in; }
-  75% { opacity: 1; translate: calc(var(--side) * 14px) -12px; rotate: calc(var(--side) * 50deg); scale: 0.65; }
+  30% { translate: calc(var(--side) * 38px) calc(var(--from) - 12px); scale: 0.85; animation-timing-function: ease-in; }
+  75% { opacity: 1; translate: calc(var(--side) * 26px) -12px; rotate: calc(var(--side) * 50deg); scale: 0.65; }
   100% { opacity: 0; translate: 0 16px; rotate: calc(var(--side) * 80deg); scale: 0.2; }
 }
