@@ -28,6 +28,12 @@ pub fn Mortar.breaks(self, at: Size, row: Size) -> Bool {
 }
 
 pub fn Mortar.can_press(self, row: Size) -> Bool {
+  claim result == any at in 1..@columns.size {
+    @columns[at - 1].stack.get(row) is some(left)
+      and @columns[at].stack.get(row) is some(right)
+      and left.size < right.size
+  }
+
   for at in 0..@columns.size {
     if @breaks(at, row) { return true }
   }
@@ -37,6 +43,8 @@ pub fn Mortar.can_press(self, row: Size) -> Bool {
 
 // The rows in which a press would break something.
 pub fn Mortar.pressable_rows(self) -> List<Size> {
+  claim every row: Size { result.has(row) == @can_press(row) }
+
   var rows = List<Size>()
   for row in 0..@height() {
     if @can_press(row) { rows.push(row) }
@@ -87,6 +95,15 @@ pub fn Mortar.outcome(self) -> Outcome {
       column.sifted.count(piece => piece == Lump { size: grade, color: :blue }) >= wanted
         and every piece in column.sifted { piece.color != :gray }
     }
+  }
+
+  // Nobody is told that they've lost unless a jar has gray in it, or no press is left.
+  claim (result == :spoiled) == any column in @columns {
+    column.floor is :jar(_, _) and any piece in column.sifted { piece.color == :gray }
+  }
+
+  claim if result == :stuck {
+    every row: Size { not @can_press(row) }
   }
 
   if @has_grit() { return :spoiled }
