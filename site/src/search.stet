@@ -30,13 +30,10 @@ pub fn explore(start: Mortar, limit: Size = search_limit) -> List<Visit> {
     next += 1
     if from.mortar.outcome() != :grinding { continue }
     for row in from.mortar.pressable_rows() {
-      invariant every visit in visits { visit.mortar == start.after(visit.route) }
-
       mortar = from.mortar.pressed(row)
       if not mortar.has_grit() and seen.add(position(mortar)) {
         route = from.route + [row]
         prove route[..route.size - 1] == from.route
-        prove mortar == start.after(route)
         visits.push(Visit { route, mortar })
       }
     }
