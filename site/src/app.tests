@@ -1,4 +1,4 @@
-import test_tabs { css, open_tab, wait }
+import test_tabs { css, open_tab, role, wait }
 import ./playing { caption, jars, press_rows, scores, stack, verdict }
 
 with test_tabs
@@ -197,4 +197,29 @@ test "the widest order fits a phone" {
 test "clicking about at random breaks nothing" {
   set_time_limit(120s)
   open_tab("/").run_random_steps(80)
+}
+
+test "each jar shows its own grade, count and dust" {
+  tab = open_tab("/")
+  tab.click("Order 10")
+  expect tab.texts(css(".sieve")) == ["≤ 2", "≤ 4"] and tab.texts(css(".tag .blue")) == ["2", "4"]
+
+  // The first press drops a 1 into the first jar, and the second a 2.
+  press_rows(tab, [3, 1])
+  expect jars(tab) == ["1/5", "0/4"]
+  expect tab.attribute(css(".outlet:has(.jar):nth-of-type(3) .dust"), "y") == "183"
+  expect tab.attribute(css(".outlet:has(.jar):nth-of-type(4) .dust"), "y") == "186"
+  expect tab.is_visible(
+    role(:img, "Column 2 has a sieve of size 2, over a jar with 1 of 5 blue 2s")
+  )
+}
+
+test "a stone stands over its own sieve, and level with its own pestle" {
+  tab = open_tab("/")
+  stone = tab.bounding_box(css(".stack .blue", text: "6"))
+  sieve = tab.bounding_box(css(".sieve"))
+  pestle = tab.bounding_box("Press row 3")
+  expect sieve.x < stone.x + stone.width / 2.0 < sieve.x + sieve.width
+  expect pestle.y < stone.y + stone.height / 2.0 < pestle.y + pestle.height
+  expect pestle.y < tab.bounding_box("Press row 1").y < sieve.y
 }
