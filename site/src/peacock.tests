@@ -113,3 +113,36 @@ test "today's order survives a reload, paints no feather, and leads to the day b
   tab.click("The day before")
   expect tab.is_visible(market.order_for(today.plus_days(-1) else today).title)
 }
+
+// The text is what the first version of the page saved. The page runs as JavaScript, and has to
+// make the same stones as market.tests expects of native code.
+test "a game that was saved on a market day comes back with that day's stones and best" {
+  tab = open_tab("/")
+  tab.store(:local, "bookmark", `{"choice":{"market":"2027-01-08"},"presses":[1]}`)
+  tab.store(:local, "record", `{"fewest":{"A First Pinch":2,"Grit":4,"8 January 2027":6}}`)
+  tab.reload()
+  expect tab.is_visible("8 January 2027") and scores(tab) == ["1", "5", "6"]
+  expect feathers(tab, "perfect") == ["1"] and feathers(tab, "filled") == ["3"]
+  expect jars(tab) == ["grit", "0/2"]
+  tab.click("Undo")
+  expect stack(tab, 1) == ["6", "3", "7"]
+  expect stack(tab, 2) == ["14", "7", "11"] and stack(tab, 3) == ["15", "12", "13"]
+  expect tab.texts(css(".stack .blue")) == ["14", "15", "12", "13"]
+  expect tab.texts(css(".sieve")) == ["≤ 3", "≤ 4"] and jars(tab) == ["0/2", "0/2"]
+}
+
+// The test's clock starts just after 09:00 UTC on 1 March, when it's 23:00 the day before in
+// Hawaii.
+test "today is the player's own date, and has the same stones in every time zone" {
+  (zone, title, hammers) = each(
+    ("UTC", "1 March 2027", "4 3 7"),
+    ("Asia/Tokyo", "1 March 2027", "4 3 7"),
+    ("Pacific/Honolulu", "28 February 2027", "2 4 6"),
+  )
+
+  tab = open_blank_tab()
+  tab.set_time_zone(zone)
+  tab.visit("/")
+  tab.click("Today's order")
+  expect tab.is_visible(title) and stack(tab, 1).join(" ") == hammers
+}
