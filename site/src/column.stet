@@ -28,6 +28,12 @@ pub type Column {
   claim every lump in @stack { lump.size > @floor.mark() }
 
 pub fn Column.new(floor: Floor, lumps: [Lump]) -> Column {
+  // It has just the lumps that it's given, in their order, each on its proper side of the floor.
+  claim result.floor == floor
+  claim result.stack == lumps.filter(lump => lump.size > floor.mark())
+  claim result.sifted == lumps.filter(lump => lump.size <= floor.mark())
+  claim is_permutation(result.stack + result.sifted, lumps)
+
   Column {
     floor,
     stack: lumps.filter(lump => not floor.passes(lump)),

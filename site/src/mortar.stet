@@ -97,13 +97,18 @@ pub fn Mortar.outcome(self) -> Outcome {
     }
   }
 
-  // Nobody is told that they've lost unless a jar has gray in it, or no press is left.
+  // It's spoiled just when a jar has gray in it.
   claim (result == :spoiled) == any column in @columns {
     column.floor is :jar(_, _) and any piece in column.sifted { piece.color == :gray }
   }
 
+  // Otherwise it's stuck just when no press is left, so nobody is left with no move and no verdict.
   claim if result == :stuck {
     every row: Size { not @can_press(row) }
+  }
+
+  claim if result == :grinding {
+    any row: Size { @can_press(row) }
   }
 
   if @has_grit() { return :spoiled }
