@@ -9,7 +9,11 @@ pub type Medal = unfilled | filled | perfect
 pub type Record { fewest: Map<Text, Size> = Map() }
 pub Record is Json
 
-pub fn Record.new() -> Record { Record {} }
+pub fn Record.new() -> Record {
+  claim every title: Text { result.best(title) is none }
+
+  Record {}
+}
 
 pub fn Record.best(self, title: Str) -> Size? { @fewest.get(title) }
 
@@ -24,17 +28,46 @@ pub fn Record.enter(edit self, attempt: Attempt) {
   // No best is ever lost or made worse.
   claim every title, count in old @fewest { @best(title) is some(now) and now <= count }
 
+  // No other order's best is set or changed.
+  claim every title: Text {
+    title == attempt.order.title or @best(title) == old @best(title)
+  }
+
+  // Filling an order paints its feather, and gilds it only at par.
+  spec had = old @medal(attempt.order)
+  claim if is_filled {
+    @medal(attempt.order)
+      == if had == :perfect or attempt.presses.size <= attempt.order.par {
+        Medal.perfect
+      } else {
+        Medal.filled
+      }
+  }
+
+  // No feather ever loses its paint or its gold.
+  claim every order: Order { Int(@medal(order)) >= Int(old @medal(order)) }
+
   if attempt.mortar().outcome() != :filled { return }
   count = attempt.presses.size
   @fewest[attempt.order.title] = min(@best(attempt.order.title) else count, count)
 }
 
 pub fn Record.medal(self, order: Order) -> Medal {
+  claim (result == :unfilled) == not @fewest.has(order.title)
+  claim (result == :perfect) == (@fewest.get(order.title) is some(best) and best <= order.par)
+
   count = @best(order.title) else return :unfilled
   if count <= order.par { :perfect } else { :filled }
 }
 
-pub fn Record.count(self, medal: Medal) -> Size { orders.count(order => @medal(order) == medal) }
+pub fn Record.count(self, medal: Medal) -> Size {
+  // The peacock is finished just when every one of its orders has been filled.
+  claim if medal == :unfilled {
+    (result == 0) == every order in orders { @fewest.has(order.title) }
+  }
+
+  orders.count(order => @medal(order) == medal)
+}
 
 // The next order that's unfilled, going round to the start, or failing that the next that could be
 // bettered.

@@ -19,3 +19,13 @@ test "the next order is an unfilled one, then one that's over par, and at last n
 test "no two orders share a title, which is what a best is kept under" {
   expect Set.of(orders.map(order => copy order.title)).size == orders.size
 }
+
+test "one press over par paints a feather, par gilds it, and no other feather changes" {
+  var record = Record()
+  record.enter(Attempt.resumed(orders[0], [1, 0]))
+  expect record.count(:unfilled) == 18
+  record.enter(Attempt.resumed(orders[0], [1, 0, 2]))
+  expect record.medal(orders[0]) == :filled and record.count(:unfilled) == 17
+  record.enter(Attempt.resumed(orders[0], [0, 2]))
+  expect record.medal(orders[0]) == :perfect and record.count(:unfilled) == 17
+}
