@@ -1,5 +1,5 @@
 import test_tabs { css, open_tab, role, wait }
-import ./playing { caption, jars, press_rows, scores, stack, verdict }
+import ./playing { caption, jars, press_rows, scores, stack, stones, verdict }
 
 with test_tabs
 
@@ -58,6 +58,31 @@ test "the jar and the verdict wait for the pieces to land" {
   wait(1s)
   expect tab.count(css(".sifting")) == 0
   expect jars(tab) == ["3/3"] and verdict(tab).size == 2
+}
+
+test "the pieces that tumble and sift have the sizes and colors that the press made" {
+  tab = open_tab("/")
+  tab.click("Order 12")
+
+  // A gray 12 breaks into 4+8, and a blue 15 into 12+3.
+  tab.click("Press row 2")
+  expect stones(tab, ".breaking") == "gray [12], blue [15]"
+  expect stones(tab, ".piece") == "gray [4 8], blue [12]"
+  expect stones(tab, ".sifting") == "gray [], blue [3]"
+  expect stones(tab, ".shifting") == "gray [3 4 2 5 11 14], blue [5]"
+  expect tab.count(css(".stream.blue")) == 1 and tab.count(css(".stream.gray")) == 0
+
+  // The gray 11 is lifted from the third row to the fourth, and the rows are 60 units high.
+  lifted = tab.attribute(css(".shifting", text: "11"), "style") else ""
+  expect lifted.contains("--from: -150") and lifted.contains("--to: -210")
+
+  // This press comes before those have landed. A gray 5 breaks into 3+2, and a gray 14 into 5+9.
+  tab.click("Press row 1")
+  expect stones(tab, ".breaking") == "gray [5 14], blue []"
+  expect stones(tab, ".piece") == "gray [5 9], blue []"
+  expect stones(tab, ".sifting") == "gray [3 2], blue []"
+  expect stones(tab, ".shifting") == "gray [3 4 2 4 8 11], blue [12 5]"
+  expect tab.count(css(".stream.blue")) == 0 and tab.count(css(".stream.gray")) == 2
 }
 
 test "a press that's undone while its pieces fall leaves nothing behind" {

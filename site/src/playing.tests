@@ -13,6 +13,13 @@ pub fn stack(tab: BrowserTab, column: Int) -> List<Text> {
   tab.texts(css(".stack:nth-of-type({column}) .stone"))
 }
 
+// The sizes of the gray stones and of the blue ones that are drawn inside some elements.
+pub fn stones(tab: BrowserTab, selector: Str) -> Text {
+  ["gray", "blue"]
+    .map(color => "{color} [{tab.texts(css("{selector} .stone.{color}")).join(" ")}]")
+    .join(", ")
+}
+
 pub fn jars(tab: BrowserTab) -> List<Text> { tab.texts(css(".tag .count")) }
 
 pub fn scores(tab: BrowserTab) -> List<Text> { tab.texts(css(".order dd")) }
