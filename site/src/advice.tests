@@ -22,3 +22,12 @@ test "following the hints fills the order, after any presses" (index: OrderIndex
   expect attempt.mortar().outcome() == :filled
   expect advise(attempt) is none
 }
+
+test "a hint whose search is cut short doesn't say that the order can't be filled" {
+  expect advise(Attempt.resumed(orders[0], [1]), limit: 2) == some(:unsure)
+
+  // This jar is spoiled, so it's only the search for how far to go back that's cut short.
+  spoiled = Attempt.resumed(orders[2], [0, 0, 0])
+  expect advise(spoiled, limit: 2) == some(:unsure)
+  expect advise(spoiled) == some(:take_back(2))
+}

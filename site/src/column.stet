@@ -4,7 +4,7 @@ import ./lump { Color, Lump, LumpSize, weight }
 
 // A jar's sieve is marked with the grade that the jar is ordered in. A pail's sieve only clears
 // stone away, and a pail takes anything.
-pub type Floor = solid | jar(grade: LumpSize, wanted: Int) | pail(mark: LumpSize)
+pub type Floor = solid | jar(grade: LumpSize, wanted: Size) | pail(mark: LumpSize)
 
 // The size that's marked on the floor's sieve. A solid floor acts as a sieve of size 0.
 pub fn Floor.mark(self) -> Int {

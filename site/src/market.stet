@@ -41,7 +41,7 @@ fn random_mortar(edit chance: Rng) -> Mortar {
   }
 
   for _ in 0..2 {
-    floor = Floor.jar(grade: chance.between(2, 5), wanted: Int.max_value())
+    floor = Floor.jar(grade: chance.between(2, 5), wanted: Size.largest())
     columns.push(random_column(edit chance, floor, blue_share: 0.7))
   }
 

@@ -1,6 +1,7 @@
 import codec
 import sha256
-import ./search { search_limit, shortest_route }
+import ./search { search_limit }
+import ./solving { can_fill_within, route_for }
 import ./spelling { spelled }
 
 fn day(text: Str) -> Date { Date.parse(text) else panic("{text} isn't a date") }
@@ -9,7 +10,8 @@ fn check_order(date: Date) {
   order = order_for(date)
   expect order.columns.all(column => column.sifted.is_empty())
   expect explore(order.mortar()).size < search_limit
-  expect shortest_route(order.mortar()).map(route => route.size) == order.par
+  expect route_for(order.mortar()).size == order.par
+  expect not can_fill_within(order.mortar(), order.par - 1)
 }
 
 test "each order of a season can be filled at its par, and in no fewer presses" {

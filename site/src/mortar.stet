@@ -55,6 +55,7 @@ pub fn Mortar.pressable_rows(self) -> List<Size> {
 
 pub fn Mortar.pressed(self, row: Size) -> Mortar {
   claim result.columns.size == @columns.size
+  claim every at, column in @columns { result.columns[at].floor == column.floor }
 
   // Every break is decided from the row as it was before the press.
   claim every at in 1..@columns.size {

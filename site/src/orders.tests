@@ -1,17 +1,10 @@
 import ./search { explore, search_limit, shortest_route }
+import ./solving { can_fill_within, route_for }
 import ./spelling { spelled }
-
-// Tries every sequence of presses, with none of the search's shortcuts.
-fn can_fill_within(mortar: Mortar, presses: Int) -> Bool {
-  if mortar.outcome() == :filled { return true }
-  if presses == 0 or mortar.outcome() == :spoiled { return false }
-  mortar.pressable_rows().any(row => can_fill_within(mortar.pressed(row), presses - 1))
-}
 
 test "each order can be filled at its par, and in no fewer presses" {
   order = orders[each(0..orders.size)]
-  route = shortest_route(order.mortar()) else panic("{order.title} can't be filled")
-  expect route.size == order.par
+  expect route_for(order.mortar()).size == order.par
   expect not can_fill_within(order.mortar(), order.par - 1)
 }
 
@@ -23,9 +16,15 @@ test "each order starts with empty jars, and can be searched to the end" {
 
 test "there's no route from a dead end, and an empty one from a filled order" {
   grit = orders[2].mortar()
-  expect shortest_route(grit.after([0, 0])) is none
-  expect shortest_route(grit.after([0, 0, 0])) is none
-  expect shortest_route(grit.after([2, 0, 0])) == some([])
+  expect shortest_route(grit.after([0, 0])) == :no_route
+  expect shortest_route(grit.after([0, 0, 0])) == :no_route
+  expect shortest_route(grit.after([2, 0, 0])) == :route([])
+}
+
+test "a search that's cut short says so, and doesn't say that there's no route" {
+  // The first order has ten positions.
+  expect shortest_route(orders[0].mortar(), limit: each(0..=10)) == :gave_up
+  expect shortest_route(orders[0].mortar(), limit: 11) == :route([0, 0])
 }
 
 // A best is saved under its order's title, and a bookmark by its order's place in the list. So

@@ -2,7 +2,7 @@ import test_tabs { BrowserTab, css, open_blank_tab, open_tab }
 import time
 import ./market
 import ./playing { caption, jars, press_rows, scores, stack, verdict }
-import ./search { shortest_route }
+import ./solving { route_for }
 
 with test_tabs
 
@@ -86,7 +86,7 @@ test "playing every order in turn finishes the peacock" {
   tab = open_tab("/")
   for order in orders {
     expect tab.is_visible(order.title)
-    route = shortest_route(order.mortar()) else []
+    route = route_for(order.mortar())
     press_rows(tab, route.map(row => row + 1))
     expect tab.is_visible("The peacock is finished!") == (order.title == "The Masterpiece")
     tab.click(css(".verdict button"))
@@ -102,7 +102,7 @@ test "today's order survives a reload, paints no feather, and leads to the day b
   tab.visit("/")
   today = time.date(Clock.now())
   order = market.order_for(today)
-  route = (shortest_route(order.mortar()) else []).map(row => row + 1)
+  route = route_for(order.mortar()).map(row => row + 1)
   tab.click("Today's order")
   press_rows(tab, route[..1])
   tab.reload()

@@ -1,7 +1,7 @@
-import ./search { shortest_route }
+import ./solving { route_for }
 
 fn at_par(index: Size) -> Attempt {
-  Attempt.resumed(orders[index], shortest_route(orders[index].mortar()) else [])
+  Attempt.resumed(orders[index], route_for(orders[index].mortar()))
 }
 
 test "the next order is an unfilled one, then one that's over par, and at last none" {

@@ -1,12 +1,20 @@
 // Finds the shortest way to fill an order, by trying every press.
 import ./lump { Lump }
 import ./mortar { Mortar }
+import ./piles {
+  Pile, can_be_filled, fills, is_fewest, is_filled, is_gritty, piles_after, piles_of, pressed_piles,
+}
+
+part proofs/search
 
 // No order has this many positions, which the tests check, so a search is never cut short.
 pub const search_limit = 3000
 
 // A position, and the presses that lead to it.
 pub data Visit { route: List<Size>, mortar: Mortar }
+
+// `gave_up` says nothing about whether there's a route.
+pub type Finding = route(rows: List<Size>) | no_route | gave_up
 
 // Two mortars play alike if they have the same stacks, and their jars lack the same amounts.
 type Position = List<(List<Lump>, Int)>
@@ -18,34 +26,95 @@ fn position(mortar: Mortar) -> Position {
 // The positions that can be reached without spoiling a jar, nearest first. It gives up once it has
 // `limit` of them.
 pub fn explore(start: Mortar, limit: Size = search_limit) -> List<Visit> {
+  claim terminates
   claim every visit in result { visit.mortar == start.after(visit.route) }
+  claim every visit in result { is_reached(start, visit) }
+  claim result.first() == Visit { route: [], mortar: start }
+  claim is_nearest_first(result)
+  claim result.size >= limit or every visit in result { is_followed_up(result, visit) }
 
   var visits: List<Visit> = [Visit { route: [], mortar: start }]
   var seen = Set.of([position(start)])
   var next = 0
+  proof position_decides_piles(start, start)
   while next < visits.size < limit {
-    invariant every visit in visits { visit.mortar == start.after(visit.route) }
+    decreases limit - next
+    invariant 0 <= next <= visits.size
+    invariant visits.first() == Visit { route: [], mortar: start }
+    invariant every visit in visits { is_reached(start, visit) }
+    invariant is_nearest_first(visits)
+    invariant next == visits.size or are_within(visits, visits[next].route.size + 1)
+    invariant if start.has_grit() { visits.size == 1 } else { are_visited(start, seen, visits) }
+    invariant every done in 0..next { is_followed_up(visits, visits[done]) }
 
     from = copy visits[next]
     next += 1
-    if from.mortar.outcome() != :grinding { continue }
-    for row in from.mortar.pressable_rows() {
-      mortar = from.mortar.pressed(row)
-      if not mortar.has_grit() and seen.add(position(mortar)) {
-        route = from.route + [row]
-        prove route[..route.size - 1] == from.route
-        visits.push(Visit { route, mortar })
-      }
+    if from.mortar.outcome() == :grinding {
+      follow_up(start, from, edit visits, edit seen)
+    } else {
+      proof dead_end(visits, from)
     }
   }
 
   visits
 }
 
-// The rows to press, or none if the order can no longer be filled.
-pub fn shortest_route(start: Mortar) -> List<Size>? {
-  claim if result is some(route) { start.after(route).outcome() == :filled }
+// Adds the new positions that are one press on from a visit.
+fn follow_up(start: Mortar, from: Visit, edit visits: List<Visit>, edit seen: Set<Position>) {
+  proved require is_reached(start, from) and visits.has(from)
+  proved require are_within(visits, from.route.size + 1) and are_visited(start, seen, visits)
+  claim adds_next_steps(start, from, old visits, visits) and are_visited(start, seen, visits)
+  claim every row: Size { is_tried(visits, from, row) }
 
-  visits = explore(start)
-  (try visits.first_where(visit => visit.mortar.outcome() == :filled)).route
+  rows = from.mortar.pressable_rows()
+  for done, row in rows {
+    invariant adds_next_steps(start, from, old visits, visits) and are_visited(start, seen, visits)
+    invariant every at in 0..done { is_tried(visits, from, rows[at]) }
+
+    mortar = from.mortar.pressed(row)
+    proof piles.decide_press(from.mortar, row)
+    proof piles.decide_grit(mortar)
+    if mortar.has_grit() { continue }
+    is_new = seen.add(position(mortar))
+    proof position_decides_piles(start, mortar)
+    if is_new {
+      route = from.route + [row]
+      prove route[..route.size - 1] == from.route
+      visits.push(Visit { route, mortar })
+    }
+  }
+
+  prove every row: Size {
+    if not from.mortar.can_press(row) { is_tried(visits, from, row) }
+  } by {
+    piles.idle_press(from.mortar, row)
+  }
+}
+
+pub fn shortest_route(start: Mortar, limit: Size = search_limit) -> Finding {
+  // A route that it finds fills the order, and no list of presses does so in fewer.
+  claim if result is :route(rows) { start.after(rows).outcome() == :filled }
+  claim if result is :route(rows) { fills(start, rows) and is_fewest(start, rows.size) }
+
+  // It says that there's no route only if there's none, however long.
+  claim if result == :no_route { not can_be_filled(start) }
+
+  claim (result == :gave_up) == (explore(start, limit: limit).size >= limit)
+
+  visits = explore(start, limit: limit)
+  if visits.size >= limit { return :gave_up }
+  prove every rows: List<Size> {
+    if fills(start, rows) { fills_within(visits, rows.size) }
+  } by {
+    covers_every_route(start, visits, rows)
+  }
+
+  prove every visit in visits {
+    if visit.mortar.outcome() returns outcome { (outcome == :filled) == fills(start, visit.route) }
+  } by {
+    piles.decide_filling(visit.mortar)
+  }
+
+  found = visits.first_where(visit => visit.mortar.outcome() == :filled) else return :no_route
+  :route(found.route)
 }

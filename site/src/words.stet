@@ -56,6 +56,7 @@ pub fn gain(stroke: Stroke, at: Size) -> Text? {
 pub fn hint(advice: Advice, attempt: Attempt) -> Text {
   match advice {
     :take_back(count) => "The order can't be filled from here. Undo {presses(count)}."
+    :unsure => "There are too many ways to go on for a hint to try them all."
     :press(row, remaining) => {
       over = attempt.presses.size + remaining - attempt.order.par
       pace = if over > 0 { "{over} over par" } else { "at par" }

@@ -1,0 +1,104 @@
+// Why the search misses nothing: it merges only mortars that play alike, and tries every press
+// from each one that it keeps.
+part of search
+
+spec fn has_floors_of(start: Mortar, mortar: Mortar) -> Bool {
+  mortar.columns.size == start.columns.size
+    and every at, column in start.columns { mortar.columns[at].floor == column.floor }
+}
+
+spec fn is_reached(start: Mortar, visit: Visit) -> Bool {
+  has_floors_of(start, visit.mortar)
+    and piles_of(visit.mortar) == piles_after(start, visit.route)
+    and if start.after(visit.route) returns end { visit.mortar == end }
+}
+
+spec fn is_nearest_first(visits: [Visit]) -> Bool {
+  every later in 0..visits.size {
+    every earlier in 0..later { visits[earlier].route.size <= visits[later].route.size }
+  }
+}
+
+// Some visit gets to `state` within so many presses.
+spec fn reaches(visits: [Visit], state: [Pile], presses: Int) -> Bool {
+  any visit in visits {
+    visit.route.size <= presses and piles_of(visit.mortar) == state
+  }
+}
+
+// Pressing `row` after this visit spoils a jar, or leads to one of the visits.
+spec fn is_tried(visits: [Visit], from: Visit, row: Size) -> Bool {
+  state = pressed_piles(piles_of(from.mortar), row)
+  is_gritty(state) or reaches(visits, state, from.route.size + 1)
+}
+
+spec fn is_followed_up(visits: [Visit], from: Visit) -> Bool {
+  is_filled(piles_of(from.mortar)) or every row: Size { is_tried(visits, from, row) }
+}
+
+spec fn fills_within(visits: [Visit], presses: Int) -> Bool {
+  any visit in visits {
+    visit.route.size <= presses and is_filled(piles_of(visit.mortar))
+  }
+}
+
+proof fn covers_every_route(start: Mortar, visits: [Visit], route: [Size]) {
+  require reaches(visits, piles_of(start), 0)
+  require every visit in visits { is_followed_up(visits, visit) }
+  claim is_gritty(piles_after(start, route))
+    or fills_within(visits, route.size)
+    or reaches(visits, piles_after(start, route), route.size)
+
+  if route.last() is some(row) {
+    covers_every_route(start, visits, route[..route.size - 1])
+    piles.grit_stays(piles_after(start, route[..route.size - 1]), row)
+  }
+}
+
+// The piles that a position stands for, if no jar is spoiled.
+spec fn piles_at(start: Mortar, key: Position) -> [Pile] {
+  opaque
+
+  range_list(0, min(start.columns.size, key.size)).map(at => Pile {
+    floor: start.columns[at].floor,
+    stack: key[at].0,
+    shortfall: key[at].1,
+    has_grit: false,
+  })
+}
+
+proof fn position_decides_piles(start: Mortar, mortar: Mortar) {
+  require position(mortar) returns _ and has_floors_of(start, mortar)
+  claim mortar.has_grit() or piles_at(start, position(mortar)) == piles_of(mortar)
+}
+
+spec fn are_visited(start: Mortar, seen: Set<Position>, visits: [Visit]) -> Bool {
+  every key in seen {
+    any visit in visits { piles_of(visit.mortar) == piles_at(start, key) }
+  }
+}
+
+spec fn are_within(visits: [Visit], presses: Int) -> Bool {
+  every visit in visits { visit.route.size <= presses }
+}
+
+spec fn adds_next_steps(start: Mortar, from: Visit, before: [Visit], after: [Visit]) -> Bool {
+  before.is_prefix_of(after) and every at in before.size..after.size {
+    after[at].route.size == from.route.size + 1 and is_reached(start, after[at])
+  }
+}
+
+proof fn dead_end(visits: [Visit], from: Visit) {
+  require from.mortar.outcome() returns _ and from.mortar.outcome() != :grinding
+  require visits.has(from)
+  claim is_followed_up(visits, from)
+
+  piles.decide_grit(from.mortar)
+  piles.decide_filling(from.mortar)
+  if from.mortar.outcome() != :filled {
+    prove every row: Size { is_tried(visits, from, row) } by {
+      piles.grit_stays(piles_of(from.mortar), row)
+      if not from.mortar.can_press(row) { piles.idle_press(from.mortar, row) }
+    }
+  }
+}
