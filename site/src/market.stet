@@ -4,7 +4,8 @@ import time { Date }
 import ./column { Column, Floor }
 import ./lump { Lump, LumpSize, blue, gray }
 import ./mortar { Mortar }
-import ./orders { Order }
+import ./orders { Order, orders }
+import ./piles { is_fewest }
 import ./search { Visit, explore }
 
 // A mortar with more positions than this would be slow to search, and hard to think about.
@@ -12,22 +13,42 @@ const most_positions = 250
 const most_rows = 7
 const most_wanted = 5
 
+// A day of par 4, the rarest kind, takes about 390 tries. No day from 2020 to 2119 takes over
+// 3,300.
+const most_tries = 10_000
+
+// The index of the workshop's order whose stones are sold on a day that runs out of tries.
+const spare = 9
+
 const months =
   "January February March April May June July August September October November December"
 
 // It tips out stones at random until they make a good puzzle.
-pub fn order_for(day: Date) -> Order {
+pub fn order_for(day: Date, tries: Size = most_tries) -> Order {
+  claim terminates
+
+  // The order can be filled in `par` presses, and nobody can do it in fewer.
+  claim is_fewest(result.mortar(), result.par)
+
   var chance = random.new(day.day_number())
   par = chance.between(4, 7)
-  loop {
-    if set_order(random_mortar(edit chance), par) is some(mortar) {
-      return Order {
-        title: "{day.day} {months.words().list()[day.month - 1]} {day.year}",
-        note: "A new sack of stone comes to market every day, and every painter gets the same one.",
-        par,
-        columns: mortar.columns,
-      }
-    }
+  for _ in 0..tries {
+    mortar = set_order(random_mortar(edit chance), par) else continue
+    order = market_order(day, mortar, par)
+    if order.has_true_par() { return order }
+  }
+
+  order = market_order(day, orders[spare].mortar(), orders[spare].par)
+  if not order.has_true_par() { panic("the spare order has the wrong par") }
+  order
+}
+
+fn market_order(day: Date, mortar: Mortar, par: Size) -> Order {
+  Order {
+    title: "{day.day} {months.words().list()[day.month - 1]} {day.year}",
+    note: "A new sack of stone comes to market every day, and every painter gets the same one.",
+    par,
+    columns: mortar.columns,
   }
 }
 

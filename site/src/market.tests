@@ -64,3 +64,15 @@ test "every day of 2027 keeps its title, par and stones" {
   expect codec.hex(sha256.sha256(year.join("\n")))
     == "56822e8970f7b97408915e8ca08d5a7b09da5d284ead1811f230f6827a587285"
 }
+
+test "a day that runs out of tries sells the spare stones, under its own title" {
+  // This day's own stones come at the 2,796th try.
+  expect spelled(order_for(day("2027-03-13"), tries: each(0, 100)))
+    == "13 March 2027, par 5: solid g5 g2 g4 | jar 5x2 b7 b4 b5 | jar 4x4 b12 b12 g15"
+}
+
+test "no two days share a title, and none has a feather's, so no best is mistaken for another" {
+  days = day("2027-01-01").through(day("2028-12-31"))
+  titles = days.map(date => market_order(date, orders[0].mortar(), 2).title)
+  expect Set.of(titles + orders.map(order => copy order.title)).size == days.size + orders.size
+}

@@ -2,11 +2,19 @@
 import ./column { Column }
 import ./lump { blue, gray }
 import ./mortar { Mortar }
+import ./piles { is_fewest }
+import ./search { shortest_route }
 
 // `par` is the fewest presses that fill the order.
 pub data Order { title: Text, note: Text, par: Size, columns: List<Column> }
 
 pub fn Order.mortar(self) -> Mortar { Mortar { columns: @columns } }
+
+pub fn Order.has_true_par(self) -> Bool {
+  claim if result { is_fewest(@mortar(), @par) }
+
+  shortest_route(@mortar()) is :route(rows) and rows.size == @par
+}
 
 // The columns run from left to right, and the lumps in each from the bottom up.
 pub const orders: List<Order> = [

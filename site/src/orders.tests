@@ -4,6 +4,7 @@ import ./spelling { spelled }
 
 test "each order can be filled at its par, and in no fewer presses" {
   order = orders[each(0..orders.size)]
+  expect order.has_true_par()
   expect route_for(order.mortar()).size == order.par
   expect not can_fill_within(order.mortar(), order.par - 1)
 }
@@ -50,4 +51,9 @@ test "the eighteen orders keep their titles, places, pars and stones" {
     "The Starry Vault, par 7: solid g3 g6 g7 | jar 3x3 b9 g13 g6 | pail 2 b12 g7 | jar 2x4 b6 b7 b15 | jar 2x2 b12 b10 g9",
     "The Masterpiece, par 8: solid g3 g7 g2 | jar 2x2 b7 g9 b13 | pail 2 g15 g7 | jar 3x4 b16 g7 b13 | jar 2x4 b18 b14 b19",
   ]
+}
+
+test "a par that's too low or too high isn't taken for true" {
+  par = each(0..=4)
+  expect Order { ..orders[0], par }.has_true_par() == (par == 2)
 }
