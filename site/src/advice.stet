@@ -1,5 +1,7 @@
 // Hints.
 import ./attempt { Attempt }
+import ./mortar { Mortar }
+import ./piles { can_be_filled, is_fewest }
 import ./search { search_limit, shortest_route }
 
 // `remaining` counts the press that's advised too. It's `unsure` if a search was cut short.
@@ -7,20 +9,64 @@ pub type Advice = press(row: Size, remaining: Size) | take_back(presses: Size) |
 
 // It's none if the order is filled already.
 pub fn advise(attempt: Attempt, limit: Size = search_limit) -> Advice? {
-  match shortest_route(attempt.mortar(), limit: limit) {
-    :route(rows) => return :press(try rows.first(), rows.size)
+  claim terminates
+
+  // The press that's advised is allowed, and is the first of a shortest way to finish.
+  spec now = attempt.mortar()
+  claim if result is some(:press(row, _)) { now.outcome() == :grinding and now.can_press(row) }
+
+  claim if result is some(:press(row, remaining)) {
+    is_fewest(now, remaining)
+      and if now.pressed(row) returns next { is_fewest(next, remaining - 1) }
+  }
+
+  // Nobody is told to undo unless the order can't be filled from here, or to undo more than it
+  // takes.
+  claim if result is some(:take_back(_)) { not can_be_filled(now) }
+  claim if result is some(:take_back(count)) {
+    1 <= count <= attempt.presses.size
+      and can_be_filled(undone(attempt, count))
+      and every fewer in 1..count { not can_be_filled(undone(attempt, fewer)) }
+  }
+
+  claim if result is none {
+    now.outcome() == :filled or not can_be_filled(attempt.order.mortar())
+  }
+
+  claim if result == some(:unsure) {
+    shortest_route(now, limit: limit) == :gave_up or any count in 1..=attempt.presses.size {
+      shortest_route(undone(attempt, count), limit: limit) == :gave_up
+    }
+  }
+
+  mortar = attempt.mortar()
+  match shortest_route(mortar, limit: limit) {
+    :route(rows) => {
+      proof piles.agrees_with_the_game(mortar, rows)
+      row = try rows.first()
+      proof piles.first_step(mortar, rows)
+      return :press(row, rows.size)
+    }
     :gave_up => return :unsure
     :no_route => {}
   }
 
-  made = attempt.presses.size
-  for kept in reverse 0..made {
-    match shortest_route(attempt.order.mortar().after(attempt.presses[..kept]), limit: limit) {
-      :route(_) => return :take_back(made - kept)
+  prove attempt.presses[..attempt.presses.size] == attempt.presses
+  for count in 1..attempt.presses.size + 1 {
+    invariant every fewer in 1..count { not can_be_filled(undone(attempt, fewer)) }
+    invariant count <= attempt.presses.size or not can_be_filled(attempt.order.mortar())
+
+    match shortest_route(undone(attempt, count), limit: limit) {
+      :route(_) => return :take_back(count)
       :gave_up => return :unsure
       :no_route => {}
     }
   }
 
   none
+}
+
+// The mortar as it was so many presses ago.
+fn undone(attempt: Attempt, count: Size) -> Mortar {
+  attempt.order.mortar().after(attempt.presses[..attempt.presses.size - count])
 }

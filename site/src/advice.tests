@@ -1,4 +1,5 @@
 import ./orders { orders }
+import ./search { explore }
 
 type Row = Int where 0 <= it <= 4
 type OrderIndex = Int where 0 <= it < 18
@@ -30,4 +31,14 @@ test "a hint whose search is cut short doesn't say that the order can't be fille
   spoiled = Attempt.resumed(orders[2], [0, 0, 0])
   expect advise(spoiled, limit: 2) == some(:unsure)
   expect advise(spoiled) == some(:take_back(2))
+}
+
+test "there's a definite hint in every unfilled position of the eighteen orders" {
+  set_time_limit(120s)
+  order = orders[each(0..orders.size)]
+  for visit in explore(order.mortar()) {
+    advice = advise(Attempt.resumed(order, visit.route))
+    expect advice != some(:unsure)
+    expect (advice is none) == (visit.mortar.outcome() == :filled)
+  }
 }

@@ -148,3 +148,57 @@ proof fn decide_route(start: Mortar, route: [Size]) {
     decide_press(start.after(route[..route.size - 1]), row)
   }
 }
+
+proof fn goes_on_from(start: Mortar, row: Size, next: Mortar, rest: [Size]) {
+  require piles_of(next) == pressed_piles(piles_of(start), row)
+  claim piles_after(start, [row] + rest) == piles_after(next, rest)
+
+  if rest.size > 0 { goes_on_from(start, row, next, rest[..rest.size - 1]) }
+}
+
+proof fn stays_spoiled(start: Mortar, route: [Size]) {
+  require start.has_grit()
+  claim is_gritty(piles_after(start, route))
+
+  decide_grit(start)
+  if route.last() is some(row) {
+    stays_spoiled(start, route[..route.size - 1])
+    grit_stays(piles_after(start, route[..route.size - 1]), row)
+  }
+}
+
+// The first press of a shortest route is allowed, and the others are a shortest route from there.
+pub proof fn first_step(start: Mortar, route: List<Size>) {
+  require route.size > 0 and fills(start, route) and is_fewest(start, route.size)
+  claim start.can_press(route[0])
+  claim if start.outcome() returns outcome { outcome == :grinding }
+  claim if start.pressed(route[0]) returns next { is_fewest(next, route.size - 1) }
+
+  spec row = route[0]
+  prove [row] + route[1..] == route
+  if not start.can_press(row) {
+    idle_press(start, row)
+    goes_on_from(start, row, start, route[1..])
+    no_shorter(start, route.size, route[1..])
+  }
+
+  if start.has_grit() { stays_spoiled(start, route) }
+  no_shorter(start, route.size, [])
+  decide_filling(start)
+  if start.pressed(row) returns next {
+    decide_press(start, row)
+    goes_on_from(start, row, next, route[1..])
+    prove fills(next, route[1..])
+    prove every rest: List<Size> {
+      if rest.size < route.size - 1 { not fills(next, rest) }
+    } by {
+      goes_on_from(start, row, next, rest)
+      no_shorter(start, route.size, [row] + rest)
+    }
+  }
+}
+
+proof fn no_shorter(start: Mortar, presses: Int, route: List<Size>) {
+  require is_fewest(start, presses) and route.size < presses
+  claim not fills(start, route)
+}

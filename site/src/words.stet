@@ -4,6 +4,7 @@ import ./attempt { Attempt }
 import ./column { Column }
 import ./lump { Lump }
 import ./mortar { Mortar }
+import ./piles { is_fewest }
 import ./stroke { Stroke }
 
 pub fn name(lump: Lump) -> Text { "{lump.color.name} {lump.size}" }
@@ -69,6 +70,16 @@ pub data Verdict { title: Text, detail: Text }
 
 // It's none while the grinding can go on.
 pub fn verdict(attempt: Attempt) -> Verdict? {
+  claim (result is none) == (attempt.mortar().outcome() == :grinding)
+
+  // If the order's par is true, "Nobody can do it in fewer" is said just when that's so.
+  spec start = attempt.order.mortar()
+  claim if is_fewest(start, attempt.order.par) and result is some(said) {
+    (said.title == "A perfect grind")
+      == (attempt.mortar().outcome() == :filled and is_fewest(start, attempt.presses.size))
+  }
+
+  proof piles.agrees_with_the_game(start, attempt.presses)
   (count, par) = (attempt.presses.size, attempt.order.par)
   match attempt.mortar().outcome() {
     :grinding => none
