@@ -28,6 +28,10 @@ pub live outcome = @mortar.outcome()
 // The press whose pieces are still falling. It's only for show, since a press counts at once.
 pub var tumbling: Stroke? = none
 
+tested claim if @tumbling is some(stroke) {
+  stroke.after == @mortar and @attempt.presses.last() == stroke.row
+}
+
 // The jars wait for the falling pieces to land.
 pub live landed = if @tumbling is some(stroke) { stroke.before } else { @mortar }
 

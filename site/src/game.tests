@@ -1,0 +1,73 @@
+import test_tabs { css, open_tab, wait }
+import ./orders { orders }
+import ./playing { caption, scores, stack }
+
+type Row = Int where 0 <= it <= 2
+type Place = Int where 0 <= it <= 2
+type Step = press(Row) | presses(Row, Row, Row) | undo | start_over | hint | reload | open(Place)
+type Steps = List<Step> where it.size <= 12
+
+// The first three orders are short enough for random presses to fill them, and to spoil them.
+test "the page agrees with a plain list of presses and of bests" (steps: Steps) with test_tabs {
+  set_time_limit(240s)
+  tab = open_tab("/")
+  tab.click("Sound")
+  var place = 0, made = List<Size>(), bests = Map<Int, Int>()
+  for step in steps {
+    var rows = List<Size>()
+    match step {
+      :press(row) => rows.push(row)
+      :presses(first, second, third) => rows = [first, second, third]
+      :undo => {
+        tab.press("z")
+        _ = made.pop()
+      }
+      :start_over => {
+        tab.press("r")
+        made.clear()
+      }
+      :hint => tab.press("h")
+      :reload => tab.reload()
+      :open(chosen) => {
+        tab.click("Order {chosen + 1}")
+        if chosen != place { made.clear() }
+        place = chosen
+      }
+    }
+
+    order = orders[place]
+    for row in rows {
+      tab.press("{row + 1}")
+      before = order.mortar().after(made)
+      if before.outcome() == :grinding and before.pressed(row) != before { made.push(row) }
+    }
+
+    wait(1s)
+    expected = order.mortar().after(made)
+    if expected.outcome() == :filled {
+      bests[place] = min(bests.get(place) else made.size, made.size)
+    }
+
+    var figures: List<Text> = ["{made.size}", "{order.par}"]
+    if bests.get(place) is some(best) { figures.push("{best}") }
+    expect scores(tab) == figures
+    expect stack(tab, 2) == expected.columns[1].stack.map(lump => "{lump.size}")
+    expect tab.count(css(".verdict")) == if expected.outcome() == :grinding { 0 } else { 1 }
+    expect tab.count(css(".feather.unfilled")) == 18 - bests.size
+    expect tab.count(css(".feather.perfect")) == bests.count((at, best) => best == orders[at].par)
+  }
+}
+
+test "a hint goes whenever the mortar changes" with test_tabs {
+  tab = open_tab("/")
+  tab.click("Order 3")
+  for key in ["1", "1", "h"] { tab.press(key) }
+  expect caption(tab) == "The order can't be filled from here. Undo 1 press."
+  match each(Step.undo, :start_over, :open(0)) {
+    :undo => tab.press("z")
+    :start_over => tab.press("r")
+    else => tab.click("Order 1")
+  }
+
+  expect not caption(tab).contains("can't be filled")
+}
