@@ -8,6 +8,8 @@ pub type Floor = solid | jar(grade: LumpSize, wanted: Size) | pail(mark: LumpSiz
 
 // The size that's marked on the floor's sieve. A solid floor acts as a sieve of size 0.
 pub fn Floor.mark(self) -> Int {
+  claim if self is :jar(size, _) | :pail(size) { result == size } else { result == 0 }
+
   match self {
     :solid => 0
     :jar(grade, _) => grade

@@ -10,6 +10,7 @@ pub type Outcome = grinding | filled | spoiled | stuck
 // The number of rows in the tallest column.
 pub fn Mortar.height(self) -> Size {
   claim every column in @columns { column.stack.size <= result }
+  claim result == 0 or any column in @columns { column.stack.size == result }
 
   @columns.map(column => column.stack.size).max() else 0
 }

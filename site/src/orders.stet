@@ -12,6 +12,7 @@ pub fn Order.mortar(self) -> Mortar { Mortar { columns: @columns } }
 
 pub fn Order.has_true_par(self) -> Bool {
   claim if result { is_fewest(@mortar(), @par) }
+  claim if is_fewest(@mortar(), @par) { result or shortest_route(@mortar()) == :gave_up }
 
   shortest_route(@mortar()) is :route(rows) and rows.size == @par
 }
