@@ -42,7 +42,6 @@ pub fn advise(attempt: Attempt, limit: Size = search_limit) -> Advice? {
   mortar = attempt.mortar()
   match shortest_route(mortar, limit: limit) {
     :route(rows) => {
-      proof piles.agrees_with_the_game(mortar, rows)
       row = try rows.first()
       proof piles.first_step(mortar, rows)
       return :press(row, rows.size)
@@ -51,9 +50,7 @@ pub fn advise(attempt: Attempt, limit: Size = search_limit) -> Advice? {
     :no_route => {}
   }
 
-  prove attempt.presses[..attempt.presses.size] == attempt.presses
   for count in 1..attempt.presses.size + 1 {
-    invariant every fewer in 1..count { not can_be_filled(undone(attempt, fewer)) }
     invariant count <= attempt.presses.size or not can_be_filled(attempt.order.mortar())
 
     match shortest_route(undone(attempt, count), limit: limit) {

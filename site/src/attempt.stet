@@ -35,7 +35,6 @@ pub fn Attempt.resumed(take order: Order, presses: [Size]) -> Attempt {
 
   var attempt = Attempt(order)
   for at, row in presses {
-    invariant attempt.order == old order
     invariant if is_legal((old order).mortar(), presses) { attempt.presses == presses[..at] }
 
     _ = attempt.press(row)

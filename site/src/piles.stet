@@ -25,10 +25,7 @@ pub proof fn agrees_with_the_game(start: Mortar, route: [Size]) {
     if end.outcome() returns outcome { fills(start, route) == (outcome == :filled) }
   }
 
-  if start.after(route) returns _ {
-    decide_route(start, route)
-    decide_filling(start.after(route))
-  }
+  if start.after(route) returns _ { decide_route(start, route) }
 }
 
 // All that decides how a column plays from here on.
@@ -121,8 +118,6 @@ pub proof fn decide_grit(mortar: Mortar) { claim mortar.has_grit() == is_gritty(
 
 pub proof fn decide_filling(mortar: Mortar) {
   claim if mortar.outcome() returns outcome { (outcome == :filled) == is_filled(piles_of(mortar)) }
-
-  decide_grit(mortar)
 }
 
 pub proof fn grit_stays(state: [Pile], row: Size) {
@@ -149,6 +144,7 @@ proof fn decide_route(start: Mortar, route: [Size]) {
   }
 }
 
+// A route can be split after its first press.
 proof fn goes_on_from(start: Mortar, row: Size, next: Mortar, rest: [Size]) {
   require piles_of(next) == pressed_piles(piles_of(start), row)
   claim piles_after(start, [row] + rest) == piles_after(next, rest)
@@ -160,11 +156,7 @@ proof fn stays_spoiled(start: Mortar, route: [Size]) {
   require start.has_grit()
   claim is_gritty(piles_after(start, route))
 
-  decide_grit(start)
-  if route.last() is some(row) {
-    stays_spoiled(start, route[..route.size - 1])
-    grit_stays(piles_after(start, route[..route.size - 1]), row)
-  }
+  if route.last() is some(row) { stays_spoiled(start, route[..route.size - 1]) }
 }
 
 // The first press of a shortest route is allowed, and the others are a shortest route from there.
@@ -175,20 +167,15 @@ pub proof fn first_step(start: Mortar, route: List<Size>) {
   claim if start.pressed(route[0]) returns next { is_fewest(next, route.size - 1) }
 
   spec row = route[0]
-  prove [row] + route[1..] == route
-  if not start.can_press(row) {
-    idle_press(start, row)
-    goes_on_from(start, row, start, route[1..])
-    no_shorter(start, route.size, route[1..])
-  }
+
+  // If the first press broke nothing, the route would do as well without it.
+  if not start.can_press(row) { goes_on_from(start, row, start, route[1..]) }
 
   if start.has_grit() { stays_spoiled(start, route) }
   no_shorter(start, route.size, [])
-  decide_filling(start)
   if start.pressed(row) returns next {
     decide_press(start, row)
     goes_on_from(start, row, next, route[1..])
-    prove fills(next, route[1..])
     prove every rest: List<Size> {
       if rest.size < route.size - 1 { not fills(next, rest) }
     } by {

@@ -36,11 +36,8 @@ pub fn explore(start: Mortar, limit: Size = search_limit) -> List<Visit> {
   var visits: List<Visit> = [Visit { route: [], mortar: start }]
   var seen = Set.of([position(start)])
   var next = 0
-  proof position_decides_piles(start, start)
   while next < visits.size < limit {
     decreases limit - next
-    invariant 0 <= next <= visits.size
-    invariant visits.first() == Visit { route: [], mortar: start }
     invariant every visit in visits { is_reached(start, visit) }
     invariant is_nearest_first(visits)
     invariant next == visits.size or are_within(visits, visits[next].route.size + 1)

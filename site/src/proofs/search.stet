@@ -42,6 +42,7 @@ spec fn fills_within(visits: [Visit], presses: Int) -> Bool {
   }
 }
 
+// Once every visit is followed up, any route spoils a jar or is matched by one that's no longer.
 proof fn covers_every_route(start: Mortar, visits: [Visit], route: [Size]) {
   require reaches(visits, piles_of(start), 0)
   require every visit in visits { is_followed_up(visits, visit) }
@@ -51,6 +52,8 @@ proof fn covers_every_route(start: Mortar, visits: [Visit], route: [Size]) {
 
   if route.last() is some(row) {
     covers_every_route(start, visits, route[..route.size - 1])
+
+    // This is why the search needn't go on from a spoiled jar.
     piles.grit_stays(piles_after(start, route[..route.size - 1]), row)
   }
 }
@@ -88,16 +91,15 @@ spec fn adds_next_steps(start: Mortar, from: Visit, before: [Visit], after: [Vis
   }
 }
 
+// There's nothing to try once an order is filled, spoiled or stuck.
 proof fn dead_end(visits: [Visit], from: Visit) {
   require from.mortar.outcome() returns _ and from.mortar.outcome() != :grinding
   require visits.has(from)
   claim is_followed_up(visits, from)
 
   piles.decide_grit(from.mortar)
-  piles.decide_filling(from.mortar)
   if from.mortar.outcome() != :filled {
     prove every row: Size { is_tried(visits, from, row) } by {
-      piles.grit_stays(piles_of(from.mortar), row)
       if not from.mortar.can_press(row) { piles.idle_press(from.mortar, row) }
     }
   }
