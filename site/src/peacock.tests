@@ -74,6 +74,40 @@ test "two tabs play their own games, and paint the same peacock" {
   expect feathers(first, "perfect") == ["6", "1"] and feathers(second, "perfect") == ["6", "1"]
 }
 
+test "an unfinished order keeps its presses while another is open" {
+  tab = open_tab("/")
+  tab.click("Order 7")
+  press_rows(tab, [2])
+  tab.click(each("Order 4", "Today's order"))
+  if each(false, true) { tab.reload() }
+  expect scores(tab)[0] == "0"
+  tab.click("Order 7")
+  expect scores(tab) == ["1", "3"] and stack(tab, 3) == ["13", "5", "6"]
+}
+
+test "playing in a second tab doesn't erase the first tab's presses" {
+  (first, second) = (open_tab("/"), open_tab("/"))
+  first.click("Order 7")
+  press_rows(first, [2])
+  press_rows(second, [1])
+  first.reload()
+  first.click("Order 7")
+  expect scores(first) == ["1", "3"]
+  first.click("Order 1")
+  expect scores(first) == ["1", "2"]
+}
+
+test "presses that the first version saved are kept when another order is opened" {
+  tab = open_tab("/")
+  tab.store(:local, "bookmark", `{"choice":{"market":"2027-03-01"},"presses":[1]}`)
+  tab.reload()
+  expect scores(tab)[0] == "1"
+  tab.click("Order 1")
+  tab.reload()
+  tab.click("Today's order")
+  expect scores(tab)[0] == "1"
+}
+
 test "a damaged bookmark still opens a game" {
   tab = open_tab("/")
   tab.store(:local, "bookmark", each("nonsense", `{"choice":{"feather":18}}`, `{"presses":[40,9]}`))
