@@ -8,12 +8,14 @@ type Step = press(Row) | presses(Row, Row, Row) | undo | start_over | hint | rel
 type Steps = List<Step> where it.size <= 12
 
 // The first three orders are short enough for random presses to fill them, and to spoil them.
+// Each run ends by opening all three, to see that none has lost its presses.
 test "the page agrees with a plain list of presses and of bests" (steps: Steps) with test_tabs {
   set_time_limit(240s)
   tab = open_tab("/")
   tab.click("Sound")
   var place = 0, made = List<Size>(), bests = Map<Int, Int>()
-  for step in steps {
+  var unfinished = Map<Int, List<Size>>()
+  for step in steps + [Step.open(0), :open(1), :open(2)] {
     var rows = List<Size>()
     match step {
       :press(row) => rows.push(row)
@@ -30,7 +32,7 @@ test "the page agrees with a plain list of presses and of bests" (steps: Steps) 
       :reload => tab.reload()
       :open(chosen) => {
         tab.click("Order {chosen + 1}")
-        if chosen != place { made.clear() }
+        if chosen != place { made = unfinished.get(chosen) else [] }
         place = chosen
       }
     }
@@ -44,8 +46,10 @@ test "the page agrees with a plain list of presses and of bests" (steps: Steps) 
 
     wait(1s)
     expected = order.mortar().after(made)
+    unfinished[place] = made
     if expected.outcome() == :filled {
       bests[place] = min(bests.get(place) else made.size, made.size)
+      unfinished[place] = []
     }
 
     var figures: List<Text> = ["{made.size}", "{order.par}"]
