@@ -1,10 +1,10 @@
 // The game that's being played, and all that can be done to it.
-import json { Json }
 import locale
 import storage
 import time
 import ./advice { Advice, advise }
 import ./attempt { Attempt }
+import ./bookmark { Bookmark }
 import ./choice { Choice }
 import ./record { Record }
 import ./sound
@@ -12,16 +12,13 @@ import ./stroke { Stroke }
 
 const tumble_time = 900ms
 
-// Where the player left off. It's only read as the page opens, so each tab plays its own game.
-data Bookmark { choice: Choice = :feather(0), presses: List<Size> = [] }
-Bookmark is Json
-
-live bookmark = storage.slot("bookmark", Bookmark {})
+// It's only read as an order opens, so each tab plays its own game.
+live saved_bookmark = storage.slot("bookmark", Bookmark())
 live saved_record = storage.slot("record", Record())
 pub live record = @saved_record.value
 
-pub var choice = @bookmark.value.choice
-pub var attempt = Attempt.resumed(@choice.order(), @bookmark.value.presses)
+pub var choice = @saved_bookmark.value.choice
+pub var attempt = saved_attempt(@choice)
 pub live mortar = @attempt.mortar()
 pub live outcome = @mortar.outcome()
 
@@ -49,6 +46,10 @@ pub live forecast: Stroke? = if @aimed_row is some(row)
 
 // The hint that was asked for, which lasts until the mortar changes.
 pub var hint: Advice? = none
+
+fn saved_attempt(chosen: Choice) -> Attempt {
+  Attempt.resumed(chosen.order(), @saved_bookmark.value.presses_in(chosen))
+}
 
 pub fn ask_for_hint() { @hint = advise(@attempt) }
 
@@ -88,13 +89,14 @@ pub fn start_over() {
   after_change()
 }
 
-// Choosing the order that's already open doesn't throw its presses away.
+// An order goes on from where it was left, unless it was left filled.
 pub fn open(chosen: Choice) {
   Window.scroll_into_view("order")
   if chosen == @choice { return }
   @choice = chosen
   @aimed_row = none
-  @attempt = Attempt(chosen.order())
+  @attempt = saved_attempt(chosen)
+  if @outcome == :filled { @attempt = Attempt(@attempt.order) }
   after_change()
 }
 
@@ -119,9 +121,7 @@ fn after_change() {
   show_tumble.stop()
   @tumbling = none
   @hint = none
-  @bookmark.set(Bookmark { choice: @choice, presses: @attempt.presses })
-  if @outcome == :filled {
-    finished = @attempt
-    @saved_record.change(it => it.enter(finished))
-  }
+  (chosen, current) = (@choice, @attempt)
+  @saved_bookmark.change(it => it.move_to(chosen, current.presses))
+  if @outcome == :filled { @saved_record.change(it => it.enter(current)) }
 }
