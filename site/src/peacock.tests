@@ -115,6 +115,27 @@ test "a damaged bookmark still opens a game" {
   expect tab.is_visible("A First Pinch") and scores(tab) == ["0", "2"]
 }
 
+// This is what's left when storage has room for the last press, but not for the best.
+test "an order that comes back filled gets its feather" {
+  tab = open_tab("/")
+  tab.store(:local, "bookmark", `{"choice":{"feather":0},"presses":[0,0]}`)
+  tab.reload()
+  expect verdict(tab)[0] == "A perfect grind" and feathers(tab, "perfect") == ["1"]
+  tab.click("Next order")
+  tab.reload()
+  expect feathers(tab, "perfect") == ["1"]
+}
+
+test "a best that couldn't be saved is saved with the next move that can be" {
+  tab = open_tab("/")
+  tab.set_storage_full(true)
+  press_rows(tab, [1, 1])
+  tab.set_storage_full(false)
+  tab.click("Next order")
+  tab.reload()
+  expect tab.is_visible("What Is Left") and feathers(tab, "perfect") == ["1"]
+}
+
 test "playing every order in turn finishes the peacock" {
   set_time_limit(240s)
   tab = open_tab("/")
