@@ -22,6 +22,11 @@ pub var attempt = saved_attempt(@choice)
 pub live mortar = @attempt.mortar()
 pub live outcome = @mortar.outcome()
 
+// However the order came to be filled, it has been entered among the bests.
+tested claim if @outcome == :filled {
+  @record.best(@attempt.order.title) is some(best) and best <= @attempt.presses.size
+}
+
 // The press whose pieces are still falling. It's only for show, since a press counts at once.
 pub var tumbling: Stroke? = none
 

@@ -1,6 +1,7 @@
-import test_tabs { css, open_tab, wait }
+import test_tabs { BrowserTab, css, open_tab, wait }
 import ./orders { orders }
 import ./playing { caption, scores, stack }
+import ./solving { route_for }
 
 type Row = Int where 0 <= it <= 2
 type Place = Int where 0 <= it <= 2
@@ -60,6 +61,47 @@ test "the page agrees with a plain list of presses and of bests" (steps: Steps) 
     expect tab.count(css(".feather.unfilled")) == 18 - bests.size
     expect tab.count(css(".feather.perfect")) == bests.count((at, best) => best == orders[at].par)
   }
+}
+
+type Play = press(Row) | fill | undo | open(Place)
+type Plays = List<(Play, Bool)> where it.size <= 5
+
+// The figures of the first three orders, each of which has to be opened to see them.
+fn progress(tab: BrowserTab) -> List<List<Text>> {
+  List.filled_by(3, place => {
+    tab.click("Order {place + 1}")
+    scores(tab)
+  })
+}
+
+test "one move that's saved makes up for any that couldn't be" (plays: Plays) with test_tabs {
+  set_time_limit(240s)
+  tab = open_tab("/")
+  tab.click("Sound")
+  var place = 0
+  for (play, is_full) in plays {
+    tab.set_storage_full(is_full)
+    match play {
+      :press(row) => tab.press("{row + 1}")
+      :fill => {
+        tab.press("r")
+        for row in route_for(orders[place].mortar()) { tab.press("{row + 1}") }
+      }
+      :undo => tab.press("z")
+      :open(chosen) => {
+        tab.click("Order {chosen + 1}")
+        place = chosen
+      }
+    }
+  }
+
+  tab.set_storage_full(true)
+  tab.click("Order 4")
+  shown = progress(tab)
+  tab.set_storage_full(false)
+  tab.click("Order 4")
+  tab.reload()
+  expect progress(tab) == shown
 }
 
 test "a hint goes whenever the mortar changes" with test_tabs {
