@@ -126,7 +126,18 @@ fn after_change() {
   show_tumble.stop()
   @tumbling = none
   @hint = none
-  (chosen, current) = (@choice, @attempt)
-  @saved_bookmark.change(it => it.move_to(chosen, current.presses))
-  if @outcome == :filled { @saved_record.change(it => it.enter(current)) }
+  save_record()
+  (chosen, presses) = (@choice, @attempt.presses)
+  @saved_bookmark.change(it => it.move_to(chosen, presses))
 }
+
+// Entering an unfilled attempt changes nothing, but it tries a failed save again.
+fn save_record() {
+  current = @attempt
+  if @outcome == :filled or @saved_record.has_failed {
+    @saved_record.change(it => it.enter(current))
+  }
+}
+
+// The page may open on a filled order whose presses were saved, but not its best.
+task enter_resumed_attempt { save_record() }
