@@ -123,6 +123,30 @@ test "the keyboard's focus forecasts too, and says when nothing would break" {
   expect caption(tab) == "Nothing in row 2 has a larger lump on its right."
 }
 
+test "the row that has the focus is forecast in the next order, and after the pointer has passed" {
+  tab = open_tab("/")
+  tab.focus("Press row 1")
+  for key in ["enter", "enter", "n"] { tab.press(key) }
+  expect caption(tab) == "Row 1 breaks blue 8 into 5+3."
+  tab.hover("Press row 3")
+  expect caption(tab) == "Row 3 breaks blue 10 into 7+3."
+  tab.hover(css("h1"))
+  expect caption(tab) == "Row 1 breaks blue 8 into 5+3."
+}
+
+test "a row that went while it was aimed at isn't aimed at when it comes back" {
+  tab = open_tab("/")
+  tab.click("Order 4")
+  press_rows(tab, [3])
+  if each(true, false) { tab.focus("Press row 4") } else { tab.hover("Press row 4") }
+  expect tab.count(css(".spotlight")) == 1
+  tab.press("z")
+  tab.hover(css("h1"))
+  tab.press("3")
+  wait(1s)
+  expect tab.count(css(".spotlight")) == 0 and caption(tab) == ""
+}
+
 test "a tap leaves no forecast behind" {
   tab = open_tab("/")
   tab.tap("Press row 1")
