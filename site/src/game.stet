@@ -40,6 +40,8 @@ pub live landed = if @tumbling is some(stroke) { stroke.before } else { @mortar 
 // The row that has the pointer or the keyboard's focus, and what pressing it would do.
 pub var aimed_row: Size? = none
 
+tested claim if @aimed_row is some(row) { row < @mortar.height() }
+
 pub live forecast: Stroke? = if @aimed_row is some(row)
     and @tumbling is none
     and @outcome == :grinding

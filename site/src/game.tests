@@ -104,6 +104,44 @@ test "one move that's saved makes up for any that couldn't be" (plays: Plays) wi
   expect progress(tab) == shown
 }
 
+type Key = press(Row) | undo | start_over | next_order
+type Gesture = focus(from_top: Row) | point_and_leave(from_top: Row, meanwhile: Key) | key(Key)
+type Gestures = List<Gesture> where it.size <= 8
+
+table key_name(key: Key) -> Text {
+  :press(row) => "{row + 1}"
+  :undo       => "z"
+  :start_over => "r"
+  :next_order => "n"
+}
+
+// The fourth order's heap rises and sinks, so its top rows come and go.
+test "with the pointer away, just the focused row is forecast" (gestures: Gestures) with test_tabs {
+  tab = open_tab("/")
+  tab.click("Sound")
+  tab.click("Order 4")
+  tab.press("3")
+  for gesture in gestures {
+    height = tab.count(css(".pestle"))
+    match gesture {
+      :focus(from_top) => tab.focus("Press row {height - from_top}")
+      :point_and_leave(from_top, key) => {
+        tab.hover("Press row {height - from_top}")
+        tab.press(key_name(key))
+        tab.hover(css("h1"))
+      }
+      :key(key) => tab.press(key_name(key))
+    }
+
+    wait(1s)
+    if tab.texts(css(".pestle:focus")) is [row] and tab.count(css(".verdict")) == 0 {
+      expect caption(tab).lower_ascii().contains("row {row} ")
+    } else {
+      expect tab.count(css(".spotlight")) == 0
+    }
+  }
+}
+
 test "a hint goes whenever the mortar changes" with test_tabs {
   tab = open_tab("/")
   tab.click("Order 3")
