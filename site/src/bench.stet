@@ -119,10 +119,10 @@ view Pestle(row: Size, layout: Layout) {
     aria-description={words.row_contents(game.mortar, row)}
     aria-disabled={is_idle}
     transform="translate(0 {layout.y(row)})"
-    on.pointerenter={game.aim(row)}
-    on.pointerleave={game.stop_aiming(row)}
-    on.focus={game.aim(row)}
-    on.blur={game.stop_aiming(row)}
+    on.pointerenter={game.aim(:pointer, row)}
+    on.pointerleave={game.stop_aiming(:pointer, row)}
+    on.focus={game.aim(:focus, row)}
+    on.blur={game.stop_aiming(:focus, row)}
     on.mousedown={event.prevent_default()}
     on.click={game.press(row)}
     on.keydown.enter={game.press(row)}

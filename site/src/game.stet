@@ -37,15 +37,19 @@ tested claim if @tumbling is some(stroke) {
 // The jars wait for the falling pieces to land.
 pub live landed = if @tumbling is some(stroke) { stroke.before } else { @mortar }
 
-// The row that has the pointer or the keyboard's focus, and what pressing it would do.
-pub var aimed_row: Size? = none
+pub type Aimer = pointer | focus
+data Aim { aimer: Aimer, row: Size }
+
+// The rows that have the pointer and the keyboard's focus. The later to arrive is forecast.
+var aims = List<Aim>()
+live aimed_row = @aims.last()?.row
 
 tested claim if @aimed_row is some(row) { row < @mortar.height() }
 
+// What pressing that row would do.
 pub live forecast: Stroke? = if @aimed_row is some(row)
     and @tumbling is none
-    and @outcome == :grinding
-    and row < @mortar.height() {
+    and @outcome == :grinding {
   Stroke(@mortar, row)
 } else {
   none
@@ -60,11 +64,12 @@ fn saved_attempt(chosen: Choice) -> Attempt {
 
 pub fn ask_for_hint() { @hint = advise(@attempt) }
 
-pub fn aim(row: Size) { @aimed_row = row }
-
-pub fn stop_aiming(row: Size) {
-  if @aimed_row == row { @aimed_row = none }
+pub fn aim(aimer: Aimer, row: Size) {
+  @aims.retain(it => it.aimer != aimer)
+  @aims.push(Aim { aimer, row })
 }
+
+pub fn stop_aiming(aimer: Aimer, row: Size) { @aims.retain(it => it != Aim { aimer, row }) }
 
 pub fn press(row: Size) {
   stroke = Stroke(@mortar, row)
@@ -101,7 +106,6 @@ pub fn open(chosen: Choice) {
   Window.scroll_into_view("order")
   if chosen == @choice { return }
   @choice = chosen
-  @aimed_row = none
   @attempt = saved_attempt(chosen)
   if @outcome == :filled { @attempt = Attempt(@attempt.order) }
   after_change()
@@ -128,6 +132,11 @@ fn after_change() {
   show_tumble.stop()
   @tumbling = none
   @hint = none
+
+  // A row that has gone never hears the pointer or the focus leave it.
+  height = @mortar.height()
+  @aims.retain(it => it.row < height)
+
   save_record()
   (chosen, presses) = (@choice, @attempt.presses)
   @saved_bookmark.change(it => it.move_to(chosen, presses))
