@@ -97,6 +97,16 @@ test "playing in a second tab doesn't erase the first tab's presses" {
   expect scores(first) == ["1", "2"]
 }
 
+test "Z and R in an untouched tab leave its hint, and another tab's presses" {
+  (first, second) = (open_tab("/"), open_tab("/"))
+  press_rows(first, [2])
+  second.press("h")
+  second.press(each("z", "r"))
+  first.reload()
+  expect scores(first) == ["1", "2"]
+  expect caption(second) == "Try row 1. You can finish in 2 presses, at par."
+}
+
 test "presses that the first version saved are kept when another order is opened" {
   tab = open_tab("/")
   tab.store(:local, "bookmark", `{"choice":{"market":"2027-03-01"},"presses":[1]}`)
