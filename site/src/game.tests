@@ -1,4 +1,5 @@
 import test_tabs { BrowserTab, css, open_tab, wait }
+import ./commands { commands }
 import ./orders { orders }
 import ./playing { caption, scores, stack }
 import ./solving { route_for }
@@ -139,6 +140,23 @@ test "with the pointer away, just the focused row is forecast" (gestures: Gestur
     } else {
       expect tab.count(css(".spotlight")) == 0
     }
+  }
+}
+
+// The order is untouched, under way, filled or spoiled. The bookmark stands for another tab's save.
+test "any key that makes no move leaves the page and what's saved as they were" with test_tabs {
+  presses = each("[]", "[2]", "[2,0,0]", "[0,0,0]")
+  tab = open_tab("/")
+  tab.store(:local, "muted", "true")
+  tab.store(:local, "bookmark", "\{\"choice\":\{\"feather\":2\},\"presses\":{presses}\}")
+  tab.reload()
+  tab.press("h")
+  elsewhere = `{"choice":{"feather":2},"presses":[0]}`
+  tab.store(:local, "bookmark", elsewhere)
+  (screen, figures) = (tab.screen(), scores(tab))
+  tab.press(commands[each(0..commands.size)].keys.replace("mod", "ctrl"))
+  if scores(tab) == figures {
+    expect tab.screen() == screen and tab.stored(:local, "bookmark") == elsewhere
   }
 }
 
