@@ -92,11 +92,13 @@ action show_tumble(stroke: Stroke) {
 }
 
 pub fn undo() {
+  if @attempt.presses.is_empty() { return }
   @attempt.undo()
   after_change()
 }
 
 pub fn start_over() {
+  if @attempt.presses.is_empty() { return }
   @attempt = Attempt(@attempt.order)
   after_change()
 }
