@@ -24,9 +24,12 @@ pub fn advise(attempt: Attempt, limit: Size = search_limit) -> Advice? {
   // takes.
   claim if result is some(:take_back(_)) { not can_be_filled(now) }
   claim if result is some(:take_back(count)) {
-    1 <= count <= attempt.presses.size
-      and can_be_filled(undone(attempt, count))
-      and every fewer in 1..count { not can_be_filled(undone(attempt, fewer)) }
+    spec (start, made) = (attempt.order.mortar(), attempt.presses)
+    1 <= count <= made.size
+      and can_be_filled(start.after(made[..made.size - count]))
+      and every kept in made.size - count + 1..made.size {
+        not can_be_filled(start.after(made[..kept]))
+      }
   }
 
   claim if result is none {

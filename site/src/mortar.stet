@@ -77,6 +77,8 @@ pub fn Mortar.pressed(self, row: Size) -> Mortar {
 
 // The mortar after each of the rows has been pressed in turn.
 pub fn Mortar.after(self, rows: [Size]) -> Mortar {
+  claim terminates
+  claim never panics except ["deep recursion"]
   claim result.columns.size == @columns.size
 
   // However long the grinding goes on, each column keeps all its blue and all its gray.
@@ -91,6 +93,9 @@ pub fn Mortar.after(self, rows: [Size]) -> Mortar {
 pub fn Mortar.has_grit(self) -> Bool { @columns.any(column => column.has_grit()) }
 
 pub fn Mortar.outcome(self) -> Outcome {
+  claim terminates
+  claim never panics
+
   // An order is filled just when every jar has enough blue of its grade, and no gray.
   claim (result == :filled) == every column in @columns {
     if column.floor is :jar(grade, wanted) {

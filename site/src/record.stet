@@ -66,6 +66,11 @@ pub fn Record.count(self, medal: Medal) -> Size {
     (result == 0) == every order in orders { @fewest.has(order.title) }
   }
 
+  // The count of gilded feathers takes in just the orders that were filled within par.
+  claim if medal == :perfect {
+    result == orders.count(order => @fewest.get(order.title) is some(best) and best <= order.par)
+  }
+
   orders.count(order => @medal(order) == medal)
 }
 

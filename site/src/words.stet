@@ -72,11 +72,23 @@ pub data Verdict { title: Text, detail: Text }
 pub fn verdict(attempt: Attempt) -> Verdict? {
   claim (result is none) == (attempt.mortar().outcome() == :grinding)
 
+  // Nobody is told of a filled order, of grit or of being stuck unless that's how it ended.
+  spec outcome = attempt.mortar().outcome()
+  claim if result is some(said) {
+    (said.title == "A perfect grind" or said.title == "Order filled") == (outcome == :filled)
+      and (said.title == "Grit in the jar") == (outcome == :spoiled)
+      and (said.title == "Nothing left to break") == (outcome == :stuck)
+  }
+
   // If the order's par is true, "Nobody can do it in fewer" is said just when that's so.
   spec start = attempt.order.mortar()
   claim if is_fewest(start, attempt.order.par) and result is some(said) {
     (said.title == "A perfect grind")
       == (attempt.mortar().outcome() == :filled and is_fewest(start, attempt.presses.size))
+  }
+
+  claim if result is some(said) {
+    said.detail.ends_with("Nobody can do it in fewer.") == (said.title == "A perfect grind")
   }
 
   proof piles.agrees_with_the_game(start, attempt.presses)
