@@ -31,7 +31,7 @@ pub fn order_for(day: Date, tries: Size = most_tries) -> Order {
   claim is_fewest(result.mortar(), result.par)
 
   var chance = random.new(day.day_number())
-  par = chance.between(4, 7)
+  par = between(edit chance, 4, 7)
   for _ in 0..tries {
     mortar = set_order(random_mortar(edit chance), par) else continue
     order = market_order(day, mortar, par)
@@ -57,12 +57,12 @@ fn random_mortar(edit chance: Rng) -> Mortar {
   var columns: List<Column> = [
     Column(:solid, chance.sample([2, 3, 4, 5, 6, 7, 8], 3).map(size => gray(size))),
   ]
-  if chance.chance(0.4) {
+  if chance.float() < 0.4 {
     columns.push(random_column(edit chance, :pail(2), blue_share: 0.15))
   }
 
   for _ in 0..2 {
-    floor = Floor.jar(grade: chance.between(2, 5), wanted: Size.largest())
+    floor = Floor.jar(grade: between(edit chance, 2, 5), wanted: Size.largest())
     columns.push(random_column(edit chance, floor, blue_share: 0.7))
   }
 
@@ -71,12 +71,16 @@ fn random_mortar(edit chance: Rng) -> Mortar {
 
 fn random_column(edit chance: Rng, floor: Floor, blue_share: F64) -> Column {
   lumps = List.filled_by(3, _ => {
-    size = chance.between(floor.mark() + 1, 15)
-    if chance.chance(blue_share) { blue(size) } else { gray(size) }
+    size = between(edit chance, floor.mark() + 1, 15)
+    if chance.float() < blue_share { blue(size) } else { gray(size) }
   })
 
   Column(floor, lumps)
 }
+
+// A date's stones must never change, so they're drawn only by `below`, `float` and `sample`, which
+// Stet keeps the same from one release to the next. It makes no such promise for `Rng.between`.
+fn between(edit chance: Rng, low: Int, high: Int) -> Int { low + chance.below(high - low + 1) }
 
 // Orders just what some `par` presses yield, provided that no fewer presses yield as much.
 fn set_order(start: Mortar, par: Size) -> Mortar? {
