@@ -1,0 +1,111 @@
+#!/usr/bin/env python3
+"""Plays the built site in Chromium, kills the browser, and looks for the bests in a new one."""
+import contextlib
+import functools
+import http.server
+import json
+import os
+import shutil
+import signal
+import socket
+import subprocess
+import sys
+import tempfile
+import threading
+import time
+
+CHROMIUM = os.environ.get("CHROME_PATH") or shutil.which("chromium")
+
+
+class Site(http.server.SimpleHTTPRequestHandler):
+    def log_message(self, *_):
+        pass
+
+
+class Tab:
+    """Drives a new tab by the DevTools protocol, whose messages each end in a zero byte."""
+
+    def __init__(self, pipe, address):
+        self.pipe, self.unread, self.last_id, self.session = pipe, b"", 0, {}
+        target = self.call("Target.createTarget", url=address)
+        self.session = self.call("Target.attachToTarget", **target, flatten=True)
+        self.expect("h1", "Grinding for Blue")
+
+    def call(self, method, **params):
+        self.last_id += 1
+        request = {"id": self.last_id, "method": method, "params": params, **self.session}
+        self.pipe.sendall(json.dumps(request).encode() + b"\0")
+        while True:
+            while b"\0" not in self.unread:
+                self.unread += self.pipe.recv(65536) or sys.exit("Chromium has gone")
+            message, self.unread = self.unread.split(b"\0", 1)
+            reply = json.loads(message)
+            if reply.get("id") == self.last_id:
+                return reply.get("result", {})
+
+    def run(self, code):
+        return self.call("Runtime.evaluate", expression=code).get("result", {}).get("value")
+
+    def text(self, selector):
+        return self.run(f"document.querySelector({json.dumps(selector)})?.textContent")
+
+    def click(self, *labels):
+        for label in labels:
+            element = f"""document.querySelector({json.dumps(f'[aria-label="{label}"]')})"""
+            self.run(f"{element}.dispatchEvent(new MouseEvent('click', {{bubbles: true}}))")
+
+    def press_rows(self, *rows):
+        self.click(*(f"Press row {row}" for row in rows))
+
+    def expect(self, selector, text):
+        deadline = time.monotonic() + 20
+        while (shown := self.text(selector)) != text:
+            if time.monotonic() > deadline:
+                sys.exit(f"{selector} says {shown!r}, and should say {text!r}")
+            time.sleep(0.05)
+
+
+@contextlib.contextmanager
+def doomed_tab(profile, address):
+    """Opens the page in a browser that's killed at the end, with no chance to save anything."""
+    ours, theirs = socket.socketpair()
+    ours.settimeout(60)
+    browser = subprocess.Popen(
+        # Chromium reads the protocol from descriptor 3, and answers on 4.
+        ["sh", "-c", 'exec "$@" 3<&0 4<&0 </dev/null', "sh", CHROMIUM, "--headless", "--no-sandbox",
+         "--disable-background-networking", "--remote-debugging-pipe", f"--user-data-dir={profile}"],
+        stdin=theirs, stdout=subprocess.DEVNULL, stderr=subprocess.DEVNULL, start_new_session=True,
+    )
+    theirs.close()
+    try:
+        yield Tab(ours, address)
+    finally:
+        os.killpg(browser.pid, signal.SIGKILL)
+        browser.wait()
+        ours.close()
+
+
+def feathers_outlast_a_kill(profile, address):
+    with doomed_tab(profile, address) as tab:
+        tab.press_rows(1, 1)
+        tab.click("Order 2")
+        tab.press_rows(1, 3, 2)
+        tab.expect("figcaption", "2 of 18 painted, 2 gilded")
+        time.sleep(2)
+
+    # The first of these is killed too, as soon as it has the bests back.
+    for _ in range(2):
+        with doomed_tab(profile, address) as tab:
+            tab.expect("figcaption", "2 of 18 painted, 2 gilded")
+
+
+def main():
+    site = functools.partial(Site, directory=os.environ["SITE"])
+    server = http.server.ThreadingHTTPServer(("127.0.0.1", 0), site)
+    threading.Thread(target=server.serve_forever, daemon=True).start()
+    with tempfile.TemporaryDirectory(ignore_cleanup_errors=True) as profile:
+        feathers_outlast_a_kill(profile, f"http://127.0.0.1:{server.server_port}/")
+
+
+if __name__ == "__main__":
+    main()
