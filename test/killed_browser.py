@@ -99,12 +99,31 @@ def feathers_outlast_a_kill(profile, address):
             tab.expect("figcaption", "2 of 18 painted, 2 gilded")
 
 
+def open_day(tab, day, title):
+    bookmark = json.dumps({"choice": {"market": day}})
+    tab.run(f"localStorage.bookmark = {json.dumps(bookmark)}; location.reload()")
+    tab.expect("h2", title)
+
+
+def a_days_best_outlasts_a_kill(profile, address):
+    with doomed_tab(profile, address) as tab:
+        open_day(tab, "2027-01-08", "8 January 2027")
+        tab.press_rows(1, 2, 2, 3, 3)
+        tab.expect(".order dl", "Presses5Par5Best5")
+        time.sleep(2)
+
+    with doomed_tab(profile, address) as tab:
+        open_day(tab, "2027-01-08", "8 January 2027")
+        tab.expect(".order dl", "Presses0Par5Best5")
+
+
 def main():
     site = functools.partial(Site, directory=os.environ["SITE"])
     server = http.server.ThreadingHTTPServer(("127.0.0.1", 0), site)
     threading.Thread(target=server.serve_forever, daemon=True).start()
-    with tempfile.TemporaryDirectory(ignore_cleanup_errors=True) as profile:
-        feathers_outlast_a_kill(profile, f"http://127.0.0.1:{server.server_port}/")
+    for check in [feathers_outlast_a_kill, a_days_best_outlasts_a_kill]:
+        with tempfile.TemporaryDirectory(ignore_cleanup_errors=True) as profile:
+            check(profile, f"http://127.0.0.1:{server.server_port}/")
 
 
 if __name__ == "__main__":

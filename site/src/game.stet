@@ -6,7 +6,7 @@ import ./advice { Advice, advise }
 import ./attempt { Attempt }
 import ./bookmark { Bookmark }
 import ./choice { Choice }
-import ./record { Record }
+import ./record { Best, Record }
 import ./sound
 import ./stroke { Stroke }
 
@@ -14,8 +14,12 @@ const tumble_time = 900ms
 
 // It's only read as an order opens, so each tab plays its own game.
 live saved_bookmark = storage.slot("bookmark", Bookmark())
+
+// The slot is there as soon as the page opens, but a crash or a race between tabs can take its
+// latest saves. The backups outlast both, and come a moment later.
 live saved_record = storage.slot("record", Record())
-pub live record = @saved_record.value
+live backups = storage.records<Best>("bests")
+pub live record = @saved_record.value.restored(@backups.all.values())
 
 pub var choice = @saved_bookmark.value.choice
 pub var attempt = saved_attempt(@choice)
@@ -150,6 +154,23 @@ fn save_record() {
   if @outcome == :filled or @saved_record.has_failed {
     @saved_record.change(it => it.enter(current))
   }
+
+  if @backups.has_failed { back_up_bests() }
+}
+
+// `all` has the backups that couldn't be saved too, so after a failure they're all set again.
+fn back_up_bests() {
+  for best in @record.bests() {
+    if @backups.has_failed or not @backups.all.has(best.key()) { @backups.set(best.key(), best) }
+  }
+}
+
+// This takes in the bests that an older version saved, even one that's still open in another tab.
+task back_up_new_bests {
+  run while not @backups.is_loading
+  restart on @record
+
+  back_up_bests()
 }
 
 // The page may open on a filled order whose presses were saved, but not its best.

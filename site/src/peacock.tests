@@ -1,4 +1,4 @@
-import test_tabs { BrowserTab, css, open_blank_tab, open_tab }
+import test_tabs { BrowserTab, css, open_blank_tab, open_tab, wait }
 import time
 import ./market
 import ./playing { caption, jars, press_rows, scores, stack, verdict }
@@ -7,6 +7,12 @@ import ./solving { route_for }
 with test_tabs
 
 fn feathers(tab: BrowserTab, medal: Str) -> List<Text> { tab.texts(css(".feather.{medal} text")) }
+
+// This is the most that a crash can take.
+fn lose_local_bests(tab: BrowserTab) {
+  wait(2s)
+  tab.store(:local, "record", none, is_heard: false)
+}
 
 test "filling an order paints its feather, par gilds it, and a worse grind takes nothing away" {
   tab = open_tab("/")
@@ -142,8 +148,35 @@ test "a best that couldn't be saved is saved with the next move that can be" {
   press_rows(tab, [1, 1])
   tab.set_storage_full(false)
   tab.click("Next order")
+  if each(false, true) { lose_local_bests(tab) }
   tab.reload()
   expect tab.is_visible("What Is Left") and feathers(tab, "perfect") == ["1"]
+}
+
+test "the bests that the last version saved are kept, bettered, and safe from a crash" {
+  tab = open_blank_tab()
+  tab.store(:local, "record", `{"fewest":{"A First Pinch":2,"What Is Left":4,"9 January 2027":6}}`)
+  tab.store(:local, "bookmark", `{"choice":{"market":"2027-01-09"}}`)
+  tab.visit("/")
+  expect tab.is_visible("2 of 18 painted, 1 gilded") and scores(tab) == ["0", "6", "6"]
+  tab.click("Order 2")
+  press_rows(tab, [1, 3, 2])
+  tab.click("Order 1")
+  if each(false, true) { lose_local_bests(tab) }
+  tab.store(:local, "bookmark", `{"choice":{"market":"2027-01-09"}}`)
+  tab.reload()
+  expect tab.is_visible("2 of 18 painted, 2 gilded") and scores(tab) == ["0", "6", "6"]
+  tab.click("Order 2")
+  expect scores(tab) == ["0", "3", "3"]
+}
+
+test "a damaged list of bests hides only those that weren't backed up" {
+  tab = open_tab("/")
+  press_rows(tab, [1, 1])
+  tab.click("Order 2")
+  tab.store(:local, "record", `{"fewest":{"Grit":4,"Two Jars":"three"}}`)
+  tab.reload()
+  expect tab.is_visible("1 of 18 painted, 1 gilded")
 }
 
 test "playing every order in turn finishes the peacock" {

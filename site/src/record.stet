@@ -9,6 +9,13 @@ pub type Medal = unfilled | filled | perfect
 pub type Record { fewest: Map<Text, Size> = Map() }
 pub Record is Json
 
+// One order's best, as it's backed up.
+pub data Best { title: Text, presses: Size }
+pub Best is Json
+
+// A backup is only ever written over by its equal, so no tab can make one worse.
+pub fn Best.key(self) -> Text { "{@presses} {@title}" }
+
 pub fn Record.new() -> Record {
   claim every title: Text { result.best(title) is none }
 
@@ -50,6 +57,32 @@ pub fn Record.enter(edit self, attempt: Attempt) {
   if attempt.mortar().outcome() != :filled { return }
   count = attempt.presses.size
   @fewest[attempt.order.title] = min(@best(attempt.order.title) else count, count)
+}
+
+pub fn Record.bests(self) -> List<Best> {
+  claim every title, presses in @fewest { result.has(Best { title, presses }) }
+  claim every best in result { @best(best.title) == best.presses }
+
+  @fewest.map((title, presses) => Best { title, presses })
+}
+
+// Where the record and the backups disagree about an order, the lower count stands.
+pub fn Record.restored(self, backups: [Best]) -> Record {
+  // No best in either is lost or made worse.
+  claim every title, count in @fewest { result.best(title) is some(now) and now <= count }
+  claim every best in backups { result.best(best.title) is some(now) and now <= best.presses }
+
+  // None is made up.
+  claim every title, presses in result.fewest {
+    @best(title) == presses or backups.has(Best { title, presses })
+  }
+
+  var fewest = copy @fewest
+  for best in backups {
+    fewest[best.title] = min(fewest.get(best.title) else best.presses, best.presses)
+  }
+
+  Record { fewest }
 }
 
 pub fn Record.medal(self, order: Order) -> Medal {
