@@ -186,6 +186,58 @@ test "the keys press, undo, start over, hint and move on" {
   expect tab.is_visible("What Is Left") and stack(tab, 2) == ["8", "5", "10"]
 }
 
+test "Undo brings back all the presses that Start over dropped, and then takes back one at a time" {
+  tab = open_tab("/")
+  tab.click("Order 2")
+  press_rows(tab, [1, 3])
+  by_key = each(true, false)
+  if by_key { tab.press("r") } else { tab.click("Start over") }
+  expect scores(tab) == ["0", "3"] and jars(tab) == ["0/3"]
+  expect caption(tab) == "Started over. Undo brings back your 2 presses."
+  for key in ["r", "h"] { tab.press(key) }
+  expect caption(tab).starts_with("Try row")
+  if by_key { tab.press("z") } else { tab.click("Undo") }
+  for _ in 0..2 {
+    expect scores(tab) == ["2", "3"] and jars(tab) == ["2/3"] and caption(tab) == ""
+    expect stack(tab, 2) == ["5", "5", "7"]
+    tab.reload()
+  }
+
+  tab.press("z")
+  expect scores(tab) == ["1", "3"]
+}
+
+test "the offer to bring presses back ends at a counted press, and not at an idle one" {
+  tab = open_tab("/")
+  tab.click("Order 2")
+  for key in ["1", "r", "9"] { tab.press(key) }
+  tab.hover("Press row 1")
+  expect caption(tab) == "Row 1 breaks blue 8 into 5+3."
+  tab.hover(css("h1"))
+  expect caption(tab) == "Started over. Undo brings back your 1 press."
+  tab.press("z")
+  press_rows(tab, [3])
+  tab.press("r")
+  press_rows(tab, [2])
+  expect scores(tab) == ["1", "3"] and jars(tab) == ["1/3"]
+  for _ in 0..2 {
+    tab.press("z")
+    expect scores(tab) == ["0", "3"] and tab.is_disabled("Undo")
+  }
+}
+
+test "a verdict comes back with its presses, until another order is opened or the page reloads" {
+  tab = open_tab("/")
+  tab.click("Order 3")
+  press_rows(tab, [1, 1, 1])
+  for key in ["r", "z"] { tab.press(key) }
+  expect scores(tab)[0] == "3" and verdict(tab)[0] == "Grit in the jar"
+  tab.press("r")
+  if each(true, false) { tab.click("Order 1") } else { tab.reload() }
+  tab.click("Order 3")
+  expect scores(tab)[0] == "0" and tab.is_disabled("Undo")
+}
+
 test "the help's pictures follow the rules, and keys don't reach the game behind it" {
   tab = open_tab("/")
   tab.click("How to play")
