@@ -16,7 +16,7 @@ test "the page agrees with a plain list of presses and of bests" (steps: Steps) 
   tab = open_tab("/")
   tab.click("Sound")
   var place = 0, made = List<Size>(), bests = Map<Int, Int>()
-  var unfinished = Map<Int, List<Size>>()
+  var unfinished = Map<Int, List<Size>>(), offered = List<Size>()
   for step in steps + [Step.open(0), :open(1), :open(2)] {
     var rows = List<Size>()
     match step {
@@ -24,17 +24,24 @@ test "the page agrees with a plain list of presses and of bests" (steps: Steps) 
       :presses(first, second, third) => rows = [first, second, third]
       :undo => {
         tab.press("z")
-        _ = made.pop()
+        if offered.is_empty() { _ = made.pop() } else { made = replace(edit offered, []) }
       }
       :start_over => {
         tab.press("r")
-        made.clear()
+        if not made.is_empty() { offered = replace(edit made, []) }
       }
       :hint => tab.press("h")
-      :reload => tab.reload()
+      :reload => {
+        tab.reload()
+        offered.clear()
+      }
       :open(chosen) => {
         tab.click("Order {chosen + 1}")
-        if chosen != place { made = unfinished.get(chosen) else [] }
+        if chosen != place {
+          made = unfinished.get(chosen) else []
+          offered.clear()
+        }
+
         place = chosen
       }
     }
@@ -43,7 +50,10 @@ test "the page agrees with a plain list of presses and of bests" (steps: Steps) 
     for row in rows {
       tab.press("{row + 1}")
       before = order.mortar().after(made)
-      if before.outcome() == :grinding and before.pressed(row) != before { made.push(row) }
+      if before.outcome() == :grinding and before.pressed(row) != before {
+        made.push(row)
+        offered.clear()
+      }
     }
 
     wait(1s)
@@ -57,6 +67,7 @@ test "the page agrees with a plain list of presses and of bests" (steps: Steps) 
     var figures: List<Text> = ["{made.size}", "{order.par}"]
     if bests.get(place) is some(best) { figures.push("{best}") }
     expect scores(tab) == figures
+    expect tab.is_disabled("Undo") == (made.is_empty() and offered.is_empty())
     expect stack(tab, 2) == expected.columns[1].stack.map(lump => "{lump.size}")
     expect tab.count(css(".verdict")) == if expected.outcome() == :grinding { 0 } else { 1 }
     expect tab.count(css(".feather.unfilled")) == 18 - bests.size
