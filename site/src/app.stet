@@ -76,6 +76,8 @@ view Caption() {
       {words.hint(advice, game.attempt)}
     } else if game.forecast is some(stroke) {
       {words.forecast(stroke)}
+    } else if not game.attempt.dropped.is_empty() {
+      "Started over. Undo brings back your {words.presses(game.attempt.dropped.size)}."
     } else if game.attempt.presses.is_empty() {
       "Point at a row to see what would break. Click or tap to press it."
     }
@@ -83,13 +85,11 @@ view Caption() {
 }
 
 view Controls() {
-  is_untouched = game.attempt.presses.is_empty()
-
   <section class="controls">
-    <button disabled={is_untouched} on.click={game.undo()}>
+    <button disabled={not game.attempt.can_undo()} on.click={game.undo()}>
       <Icon name={icons.undo_2}/>"Undo"
     </button>
-    <button disabled={is_untouched} on.click={game.start_over()}>
+    <button disabled={game.attempt.presses.is_empty()} on.click={game.start_over()}>
       <Icon name={icons.rotate_ccw}/>"Start over"
     </button>
     <button disabled={game.outcome == :filled} on.click={game.ask_for_hint()}>

@@ -2,9 +2,17 @@
 import ./mortar { Mortar }
 import ./orders { Order }
 
-pub type Attempt { pub readonly order: Order, pub readonly presses: List<Size> }
+// `dropped` has the presses that starting over took away, for as long as Undo would bring them back.
+pub type Attempt {
+  pub readonly order: Order,
+  pub readonly presses: List<Size>,
+  pub readonly dropped: List<Size> = [],
+}
   // However it was made, it counts only presses that the rules allow.
-  claim is_legal(@order.mortar(), @presses)
+  claim is_legal(@order.mortar(), @presses) and is_legal(@order.mortar(), @dropped)
+
+  // Bringing the dropped presses back never costs any that were made since.
+  claim @presses.is_empty() or @dropped.is_empty()
 
 // Whether each of the presses broke something, and came while the order was still open.
 pub spec fn is_legal(start: Mortar, presses: [Size]) -> Bool {
@@ -16,7 +24,7 @@ spec fn allows(mortar: Mortar, row: Size) -> Bool {
 }
 
 pub fn Attempt.new(take order: Order) -> Attempt {
-  claim result.order == order and result.presses.is_empty()
+  claim result.order == order and result.presses.is_empty() and result.dropped.is_empty()
   claim result.mortar().columns == order.columns
 
   Attempt { order, presses: [] }
@@ -24,7 +32,7 @@ pub fn Attempt.new(take order: Order) -> Attempt {
 
 // The presses may have come from storage, so any that the rules refuse are left out.
 pub fn Attempt.resumed(take order: Order, presses: [Size]) -> Attempt {
-  claim result.order == order
+  claim result.order == order and result.dropped.is_empty()
 
   // The presses of any attempt at this order come back just as they were.
   claim if is_legal(order.mortar(), presses) { result.presses == presses }
@@ -50,20 +58,49 @@ pub fn Attempt.press(edit self, row: Size) -> Bool {
   spec before = old @mortar()
   claim result == (before.outcome() == :grinding and before.can_press(row))
   claim if result { @presses == old @presses + [row] } else { @presses == old @presses }
+  claim if result { @dropped.is_empty() } else { @dropped == old @dropped }
   claim @order == old @order
   claim @mortar() == if result { before.pressed(row) } else { before }
 
   mortar = @mortar()
   if mortar.outcome() != :grinding or not mortar.can_press(row) { return false }
+  @dropped.clear()
   @presses.push(row)
   true
 }
 
-// Takes back the last press, if there is one, and no other.
+pub fn Attempt.start_over(edit self) {
+  claim @order == old @order and @presses.is_empty()
+  claim @dropped == if old @presses.is_empty() { old @dropped } else { old @presses }
+
+  if not @presses.is_empty() { @dropped = replace(edit @presses, []) }
+}
+
+pub fn Attempt.can_undo(self) -> Bool { not @presses.is_empty() or not @dropped.is_empty() }
+
+// Brings back the dropped presses, or else takes back the last press, if there is one, and no other.
 pub fn Attempt.undo(edit self) {
-  claim @order == old @order
-  claim @presses == (old @presses)[..max(old @presses.size - 1, 0)]
+  claim @order == old @order and @dropped.is_empty()
+  claim if old @dropped.is_empty() {
+    @presses == (old @presses)[..max(old @presses.size - 1, 0)]
+  } else {
+    @presses == old @dropped
+  }
+
   claim if (old @presses).last() is some(row) { @mortar().pressed(row) == old @mortar() }
 
-  _ = @presses.pop()
+  if @dropped.is_empty() { _ = @presses.pop() } else { @presses = replace(edit @dropped, []) }
+}
+
+// Starting over, even twice, and then undoing leaves an attempt exactly as it was.
+pub proof fn starting_over_can_be_undone(attempt: Attempt, is_repeated: Bool) {
+  claim attempt.presses.is_empty() or after_a_slip(attempt, is_repeated) == attempt
+}
+
+spec fn after_a_slip(attempt: Attempt, is_repeated: Bool) -> Attempt {
+  var slipped = attempt
+  slipped.start_over()
+  if is_repeated { slipped.start_over() }
+  slipped.undo()
+  slipped
 }

@@ -96,14 +96,14 @@ action show_tumble(stroke: Stroke) {
 }
 
 pub fn undo() {
-  if @attempt.presses.is_empty() { return }
+  if not @attempt.can_undo() { return }
   @attempt.undo()
   after_change()
 }
 
 pub fn start_over() {
   if @attempt.presses.is_empty() { return }
-  @attempt = Attempt(@attempt.order)
+  @attempt.start_over()
   after_change()
 }
 
