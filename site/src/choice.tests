@@ -41,3 +41,42 @@ test "each day goes on from where it was left, or starts afresh if it was left f
   for _ in 0..8 { tab.click("Previous day") }
   expect card(tab) == "31 December 2026, 0, 4"
 }
+
+type Row = Int where 0 <= it <= 2
+type Step = previous | next | press(Row) | reload | visit_a_feather
+type Steps = List<Step> where it.size <= 6
+
+// `back` counts the days before today. Each run ends by walking forward to today again. No day
+// gets over three presses, which is too few to fill one.
+test "any walk keeps each day's presses, and stops at today" (steps: Steps) {
+  set_time_limit(240s)
+  tab = open_todays_order()
+  var back = 0, made = Map<Int, Int>()
+  for step in steps + List.filled(steps.count(it => it == :previous), Step.next) {
+    match step {
+      :previous => {
+        tab.click("Previous day")
+        back += 1
+      }
+      :next => if back > 0 {
+        tab.click("Next day")
+        back -= 1
+      }
+      :press(row) => if (made.get(back) else 0) < 3 {
+        tab.press("{row + 1}")
+        made[back] = scores(tab)[0].to_int() else panic("it's a count")
+      }
+      :reload => tab.reload()
+      :visit_a_feather => {
+        tab.click("Order 1")
+        expect not tab.is_visible("Previous day") and not tab.is_visible("Next day")
+        tab.click("Today's order")
+        back = 0
+      }
+    }
+
+    expect tab.texts(css(".order h2")) == ["{9 - back} January 2027"]
+    expect scores(tab)[0] == "{made.get(back) else 0}"
+    expect tab.is_visible("Previous day") and tab.is_disabled("Next day") == (back == 0)
+  }
+}
