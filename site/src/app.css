@@ -53,8 +53,10 @@ dl { display: flex; gap: 28px; margin: 10px 0 0; padding-top: 8px; border-top: 1
 dl div { display: flex; align-items: baseline; gap: 8px; }
 dd { margin: 0; font-size: 1.5rem; font-weight: 700; font-variant-numeric: lining-nums; }
 
-.controls { grid-area: controls; display: flex; gap: 8px; }
-.controls button { flex: 1 1 auto; min-height: 44px; }
+.days { margin-top: 10px; }
+.controls { grid-area: controls; }
+.days, .controls { display: flex; gap: 8px; }
+.days button, .controls button { flex: 1 1 auto; min-height: 44px; }
 
 .ending { position: absolute; inset: 14px 14px auto; display: flex; justify-content: center; pointer-events: none; }
 
@@ -93,6 +95,7 @@ dd { margin: 0; font-size: 1.5rem; font-weight: 700; font-variant-numeric: linin
   .note { min-height: 0; font-size: 0.92rem; }
   dl { margin-top: 6px; padding-top: 2px; }
   dd { font-size: 1.2rem; }
+  .days { margin: 2px 0 4px; }
   .ending { inset: 6px 6px auto; }
   .verdict { gap: 12px; padding: 8px 10px 8px 14px; font-size: 0.9rem; }
   .verdict h3 { font-size: 1.1rem; }

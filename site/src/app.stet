@@ -67,6 +67,16 @@ view OrderCard() {
       <div><dt>"Par"</dt><dd>"{order.par}"</dd></div>
       if game.record.best(order.title) is some(best) { <div><dt>"Best"</dt><dd>"{best}"</dd></div> }
     </dl>
+    if game.choice is :market(_) {
+      <div class="days">
+        <button on.click={game.open_previous_day()}>
+          <Icon name={icons.chevron_left}/>"Previous day"
+        </button>
+        <button disabled={game.next_day is none} on.click={game.open_next_day()}>
+          "Next day"<Icon name={icons.chevron_right}/>
+        </button>
+      </div>
+    }
   </section>
 }
 

@@ -2,7 +2,8 @@
 import ./mortar { Mortar }
 import ./orders { Order }
 
-// `dropped` has the presses that starting over took away, for as long as Undo would bring them back.
+// `dropped` has the presses that starting over took away, for as long as Undo would bring them
+// back.
 pub type Attempt {
   pub readonly order: Order,
   pub readonly presses: List<Size>,
@@ -78,7 +79,8 @@ pub fn Attempt.start_over(edit self) {
 
 pub fn Attempt.can_undo(self) -> Bool { not @presses.is_empty() or not @dropped.is_empty() }
 
-// Brings back the dropped presses, or else takes back the last press, if there is one, and no other.
+// Brings back the dropped presses, or else takes back the last press, if there is one, and no
+// other.
 pub fn Attempt.undo(edit self) {
   claim @order == old @order and @dropped.is_empty()
   claim if old @dropped.is_empty() {

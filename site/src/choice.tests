@@ -1,4 +1,4 @@
-// Going from one market day to another. Every test here begins at 09:00 UTC on 9 January 2027.
+// Going from one market day to another. Tests begin at 09:00 UTC on 9 January 2027.
 import clock { FakeClock }
 import test_tabs { BrowserTab, css, open_blank_tab, wait }
 import ./playing { press_rows, scores, verdict }
@@ -50,6 +50,10 @@ type Steps = List<Step> where it.size <= 6
 // gets over three presses, which is too few to fill one.
 test "any walk keeps each day's presses, and stops at today" (steps: Steps) {
   set_time_limit(240s)
+
+  // This makes it 19 October 2026, since the orders of the 16th to the 19th are quick to make.
+  Clock.jump_after(1s, -82 * 24h)
+  wait(2s)
   tab = open_todays_order()
   var back = 0, made = Map<Int, Int>()
   for step in steps + List.filled(steps.count(it => it == :previous), Step.next) {
@@ -75,8 +79,51 @@ test "any walk keeps each day's presses, and stops at today" (steps: Steps) {
       }
     }
 
-    expect tab.texts(css(".order h2")) == ["{9 - back} January 2027"]
+    expect tab.texts(css(".order h2")) == ["{19 - back} October 2026"]
     expect scores(tab)[0] == "{made.get(back) else 0}"
     expect tab.is_visible("Previous day") and tab.is_disabled("Next day") == (back == 0)
   }
+}
+
+// It's 23:00 on 8 January in Hawaii.
+test "Next day stops at the player's own date, and a move after midnight brings the new day" {
+  tab = open_todays_order(zone: "Pacific/Honolulu")
+  expect card(tab) == "8 January 2027, 0, 5" and tab.is_disabled("Next day")
+  wait(61m)
+  tab.press("1")
+  tab.click("Next day")
+  expect card(tab) == "9 January 2027, 0, 6" and tab.is_disabled("Next day")
+}
+
+test "Next day is disabled on a day that's still to come" {
+  tab = open_todays_order()
+  tab.store(:local, "bookmark", `{"choice":{"market":"2027-01-11"}}`)
+  tab.reload()
+  for day in [11, 10, 9] {
+    expect card(tab).starts_with("{day} January") and tab.is_disabled("Next day")
+    tab.click("Previous day")
+  }
+
+  expect tab.is_enabled("Next day")
+}
+
+test "the day's buttons work by keyboard, keep the focus, and leave a spoiled order as it was" {
+  tab = open_todays_order()
+  tab.press_in("Previous day", "enter")
+  tab.press("2")
+  tab.press("space")
+  expect card(tab) == "7 January 2027, 0, 6" and tab.is_focused("Previous day")
+  tab.press_in("Next day", "enter")
+  expect card(tab) == "8 January 2027, 1, 5" and verdict(tab)[0] == "Grit in the jar"
+  tab.press("enter")
+  tab.press("1")
+  expect card(tab) == "9 January 2027, 1, 6"
+}
+
+test "the day's buttons fit a phone" {
+  tab = open_todays_order()
+  tab.resize(each(320, 390), 760)
+  expect not tab.overflows_horizontally(css("html, .order, .order button"))
+  (previous, next) = (tab.bounding_box("Previous day"), tab.bounding_box("Next day"))
+  expect previous.height >= 44.0 and next.y == previous.y and not next.overlaps(previous)
 }

@@ -1,7 +1,7 @@
 // The game that's being played, and all that can be done to it.
 import locale
 import storage
-import time
+import time { Date }
 import ./advice { Advice, advise }
 import ./attempt { Attempt }
 import ./bookmark { Bookmark }
@@ -25,6 +25,10 @@ pub var choice = @saved_bookmark.value.choice
 pub var attempt = saved_attempt(@choice)
 pub live mortar = @attempt.mortar()
 pub live outcome = @mortar.outcome()
+
+// The player's own date, as of the last move.
+var today = local_date()
+pub live next_day = @choice.next_day(@today)
 
 // However the order came to be filled, it has been entered among the bests.
 tested claim if @outcome == :filled {
@@ -117,9 +121,21 @@ pub fn open(chosen: Choice) {
   after_change()
 }
 
-pub fn open_market() {
+fn local_date() -> Date {
   now = Clock.now()
-  open(:market(locale.local_date(now) else time.date(now)))
+  locale.local_date(now) else time.date(now)
+}
+
+pub fn open_market() { open(:market(local_date())) }
+
+pub fn open_previous_day() {
+  if @choice.previous_day() is some(previous) { open(previous) }
+}
+
+// The date is read again, since the device's clock may have been put back.
+pub fn open_next_day() {
+  @today = local_date()
+  if @next_day is some(next) { open(next) }
 }
 
 // Once there's nothing to add to the peacock, the market goes back day by day.
@@ -130,7 +146,7 @@ pub fn open_next() {
     } else {
       open_market()
     }
-    :market(day) => open(:market(day.plus_days(-1) else day))
+    :market(_) => open_previous_day()
   }
 }
 
@@ -138,6 +154,7 @@ fn after_change() {
   show_tumble.stop()
   @tumbling = none
   @hint = none
+  @today = local_date()
 
   // A row that has gone never hears the pointer or the focus leave it.
   height = @mortar.height()
