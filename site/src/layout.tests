@@ -1,6 +1,11 @@
 // Where things end up on the screen, as Chromium lays them out.
+import json
 import test_tabs { BrowserTab, css, open_blank_tab, wait }
-import ./playing { stack }
+import time { Date }
+import ./choice { Choice }
+import ./orders { orders }
+import ./playing { caption, stack }
+import ./solving { route_for }
 
 with test_tabs
 
@@ -33,4 +38,47 @@ test "the verdict leaves all twenty of the last order's stones in sight" {
   wait(2s)
   expect tab.count(css(".stack .stone")) == 20 and stack(tab, 3).last() == "7"
   expect_a_clear_verdict(tab, width, height)
+}
+
+fn resume(tab: BrowserTab, choice: Choice, presses: List<Size>) {
+  saved = "\{\"choice\":{json.encode(choice)},\"presses\":{json.encode(presses)}\}"
+  tab.store(:local, "bookmark", saved)
+  tab.reload()
+  wait(1s)
+}
+
+fn market(day: Str) -> Choice { :market(Date.parse(day) else panic("{day} isn't a date")) }
+
+// The peacock is finished, which makes the verdict its tallest. The days have three columns and
+// four.
+test "every filled order's verdict is on the screen, and covers nothing" {
+  set_time_limit(240s)
+  (width, height) = each_window()
+  tab = open_window(width, height)
+  bests = Map.of(orders, order => (copy order.title, order.par))
+  tab.store(:local, "record", "\{\"fewest\":{json.encode(bests)}\}")
+  feathers = List.filled_by(orders.size, index => Choice.feather(index))
+  for choice in feathers + [market("2027-03-01"), market("2028-02-29")] {
+    resume(tab, choice, route_for(choice.order().mortar()))
+    expect_a_clear_verdict(tab, width, height)
+  }
+}
+
+test "a spoiled or stuck order's verdict covers nothing, not even a hint" {
+  set_time_limit(120s)
+  (width, height) = each_window()
+  tab = open_window(width, height)
+  endings: List<(Choice, List<Size>)> = [
+    (:feather(1), [1, 1, 1, 1, 1, 0]),
+    (:feather(2), [0, 0, 0]),
+    (market("2027-01-08"), [1]),
+  ]
+  for (choice, presses) in endings {
+    resume(tab, choice, presses)
+    expect_a_clear_verdict(tab, width, height)
+    tab.press("h")
+    expect caption(tab).contains("Undo")
+    expect not tab.bounding_box(css(".caption")).overlaps(tab.bounding_box(css(".verdict")))
+    expect_a_clear_verdict(tab, width, height)
+  }
 }
