@@ -21,7 +21,6 @@ h1 em { color: #86a2ff; }
 
 .stage {
   grid-area: stage;
-  position: relative;
   display: grid;
   grid-template: minmax(0, 1fr) auto / minmax(0, 1fr);
   min-height: 0;
@@ -30,18 +29,11 @@ h1 em { color: #86a2ff; }
   background: radial-gradient(ellipse at 55% 40%, #4a3826, #251c15 75%);
 }
 
-.caption {
-  display: grid;
-  place-content: center;
-  z-index: 1;
-  height: 3em;
-  margin: 0;
-  padding: 0 12px;
-  background: #33200f;
-  color: var(--paper);
-  line-height: 1.2;
-  text-align: center;
-}
+/* It's below the drawing, and has room for a verdict, so that the heap stays put when one comes. */
+.ledge { display: grid; align-content: center; z-index: 1; min-height: 4.8em; background: #33200f; }
+
+.caption { margin: 0; padding: 0 12px; color: var(--paper); line-height: 1.2; text-align: center; }
+.caption:not(:empty) { padding-block: 6px; }
 
 .order, .verdict { border-radius: 10px; background: var(--paper); color: var(--ink); }
 
@@ -58,20 +50,19 @@ dd { margin: 0; font-size: 1.5rem; font-weight: 700; font-variant-numeric: linin
 .days, .controls { display: flex; gap: 8px; }
 .days button, .controls button { flex: 1 1 auto; min-height: 44px; }
 
-.ending { position: absolute; inset: 14px 14px auto; display: flex; justify-content: center; pointer-events: none; }
+.ending { display: flex; justify-content: center; }
 
 .verdict {
   display: flex;
   align-items: center;
   gap: 24px;
-  padding: 12px 16px 12px 20px;
+  margin: 6px;
+  padding: 4px 10px 4px 20px;
   border: 3px solid #c8553a;
-  box-shadow: 0 10px 40px #000a;
-  pointer-events: auto;
   animation: arrive 250ms ease-out;
 }
 
-@keyframes arrive { from { opacity: 0; translate: 0 -12px; } }
+@keyframes arrive { from { opacity: 0; translate: 0 12px; } }
 
 .verdict.won { border-color: #d9a52c; }
 .verdict h3 { margin: 0; color: inherit; font-size: 1.35rem; }
@@ -88,15 +79,17 @@ dd { margin: 0; font-size: 1.5rem; font-weight: 700; font-variant-numeric: linin
   }
 
   h1 { font-size: 1.25rem; }
-  .caption { height: 3.9em; font-size: 0.88rem; }
-  .drawing :global(svg) { height: auto; max-height: max(62dvh, 330px); }
+  .ledge { min-height: 3.9em; }
+  .caption { font-size: 0.88rem; }
+
+  /* The header, the order's card and a verdict need about 330px of the first screen. */
+  .drawing :global(svg) { height: auto; max-height: max(min(62dvh, 100dvh - 330px), 330px); }
   .order { padding: 10px 14px 6px; }
   .order h2 { font-size: 1.25rem; }
   .note { min-height: 0; font-size: 0.92rem; }
   dl { margin-top: 6px; padding-top: 2px; }
   dd { font-size: 1.2rem; }
   .days { margin: 2px 0 4px; }
-  .ending { inset: 6px 6px auto; }
-  .verdict { gap: 12px; padding: 8px 10px 8px 14px; font-size: 0.9rem; }
+  .verdict { gap: 12px; padding: 4px 8px 4px 12px; font-size: 0.9rem; }
   .verdict h3 { font-size: 1.1rem; }
 }

@@ -38,11 +38,13 @@ view Page() {
     <OrderCard/>
     <section class="stage">
       <div class="drawing"><Bench/></div>
-      <Caption/>
-      <div class="ending" role="status">
-        if game.tumbling is none and words.verdict(game.attempt) is some(verdict) {
-          <Ending verdict={verdict}/>
-        }
+      <div class="ledge">
+        <div class="ending" role="status">
+          if game.tumbling is none and words.verdict(game.attempt) is some(verdict) {
+            <Ending verdict={verdict}/>
+          }
+        </div>
+        <Caption/>
       </div>
     </section>
     <Controls/>
