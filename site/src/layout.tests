@@ -82,3 +82,17 @@ test "a spoiled or stuck order's verdict covers nothing, not even a hint" {
     expect_a_clear_verdict(tab, width, height)
   }
 }
+
+fn expect_clear_numbers(tab: BrowserTab, within: Str = ".stage") {
+  numbers = tab.bounding_boxes(css("{within} .stone text"))
+  flecks = tab.bounding_boxes(css("{within} .fleck"))
+  expect flecks.filter(fleck => numbers.any(number => number.overlaps(fleck))).is_empty()
+}
+
+test "no fleck lies on the 2+11 that the last order forecasts" {
+  tab = open_window(1280, 800)
+  tab.click("Order 18")
+  tab.hover("Press row 3")
+  expect stack(tab, 2).last() == "2+11"
+  expect_clear_numbers(tab)
+}
