@@ -96,3 +96,23 @@ test "no fleck lies on the 2+11 that the last order forecasts" {
   expect stack(tab, 2).last() == "2+11"
   expect_clear_numbers(tab)
 }
+
+// Between them, these have stones of every width, in heaps that are low and tall.
+test "no fleck lies on a number, all the way through any order, or in the help" {
+  set_time_limit(240s)
+  tab = open_window(1280, 800)
+  tab.set_reduced_motion(true)
+  for index, order in orders {
+    tab.click("Order {index + 1}")
+    for row in route_for(order.mortar()) {
+      tab.hover("Press row {row + 1}")
+      expect_clear_numbers(tab)
+      tab.press("{row + 1}")
+    }
+
+    expect_clear_numbers(tab)
+  }
+
+  tab.click("How to play")
+  expect_clear_numbers(tab, within: ".help")
+}
