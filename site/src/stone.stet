@@ -6,6 +6,10 @@ import ./lump { Lump }
 
 const corner_count = 10
 
+// The room for one digit in the widest of the fonts, and from a number to the middle of a fleck.
+const digit_width = 19.0
+const fleck_margin = 3.5
+
 data Point { x: F64, y: F64 }
 
 fn half_width(lump: Lump, cell: Cell) -> F64 { (0.19 + 0.068 * F64(lump.size).sqrt()) * cell.width }
@@ -50,6 +54,8 @@ fn polygon(points: [Point]) -> Text {
 pub view Stone(lump: Lump, cell: Cell = Cell { width: 90.0, height: 46.0 }, split: Str? = none) {
   outline = corners(lump, cell)
   face = outline.map(point => Point { x: point.x * 0.76 - 1.5, y: point.y * 0.66 - 1.5 })
+  label = split else "{lump.size}"
+  clearance = F64(label.size) * digit_width / 2.0 + fleck_margin
 
   <g class="stone {lump.color.name}">
     <polygon class="body" points={polygon(outline)}/>
@@ -57,16 +63,15 @@ pub view Stone(lump: Lump, cell: Cell = Cell { width: 90.0, height: 46.0 }, spli
     <polygon class="shine" points={polygon(outline[5..9] + face[5..9].reversed())}/>
     <polygon class="face" points={polygon(face)}/>
     for at, fleck in flecks(lump, cell) key at {
+      if fleck.x.abs() < clearance { continue }
       <circle class="fleck" cx={fleck.x} cy={fleck.y} r={0.9 + F64(at % 3) * 0.4}/>
     }
-    if split is some(sizes) {
+    if split is not none {
       <path
         class="crack"
         d="M2 {-cell.height / 2.0} l-5 7 l6 5 l-3 5 M-1 {cell.height / 2.0} l4 -7 l-6 -5 l3 -5"
       />
-      <text class="split">{sizes}</text>
-    } else {
-      <text>"{lump.size}"</text>
     }
+    <text class.split={split is not none}>{label}</text>
   </g>
 }
