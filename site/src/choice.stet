@@ -17,6 +17,7 @@ pub fn Choice.order(self) -> Order {
 
 // It's none for a feather, and for the calendar's first day.
 pub fn Choice.previous_day(self) -> Choice? {
+  claim (result is not none) == (self is :market(day) and day.plus_days(-1) is not none)
   claim if result is some(previous) {
     self is :market(day) and previous is :market(before) and before.plus_days(1) == day
   }

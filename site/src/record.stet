@@ -13,8 +13,12 @@ pub Record is Json
 pub data Best { title: Text, presses: Size }
 pub Best is Json
 
-// A backup is only ever written over by its equal, so no tab can make one worse.
 pub fn Best.key(self) -> Text { "{@presses} {@title}" }
+
+// A backup is only ever written over by its equal, so no tab can make one worse.
+pub proof fn keys_differ(one: Best, other: Best) {
+  claim (one.key() == other.key()) == (one == other)
+}
 
 pub fn Record.new() -> Record {
   claim every title: Text { result.best(title) is none }
