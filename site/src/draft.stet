@@ -1,0 +1,52 @@
+// An order as a player sets it out. Its types hold the editor's limits, so one that's read from a
+// link or from storage keeps within them too.
+import ./column { Column, Floor }
+import ./lump { Lump }
+import ./mortar { Mortar }
+import ./orders { Order }
+
+pub const fewest_columns = 2
+pub const most_columns = 5
+pub const most_lumps = 4
+pub const largest_lump = 19
+pub const finest_sieve = 2
+pub const coarsest_sieve = 5
+pub const most_wanted = 5
+pub const longest_title = 40
+
+// Unlike a Column, it can hold a lump that would fall through its sieve. They run from the bottom
+// up.
+pub data DraftColumn { floor: Floor, lumps: List<Lump> }
+  where is_allowed(floor)
+    and 1 <= lumps.size <= most_lumps
+    and lumps.all(lump => lump.size <= largest_lump)
+
+fn is_allowed(floor: Floor) -> Bool {
+  match floor {
+    :solid => true
+    :pail(mark) => finest_sieve <= mark <= coarsest_sieve
+    :jar(grade, wanted) => finest_sieve <= grade <= coarsest_sieve and 1 <= wanted <= most_wanted
+  }
+}
+
+// The floors and starting stones, which are what a made order is known by.
+pub type Stones = List<DraftColumn> where fewest_columns <= it.size <= most_columns
+pub type Title = Text where it.char_count() <= longest_title
+
+pub data Draft { title: Title, stones: Stones }
+
+// Every order that the page can open is within the limits.
+pub fn Draft.copy_of(order: Order) -> Draft {
+  Draft {
+    title: order.title,
+    stones: order.columns.map(column => DraftColumn { floor: column.floor, lumps: column.stack }),
+  }
+}
+
+pub fn Draft.name(self) -> Text {
+  if @title.is_blank() { "Untitled" } else { @title }
+}
+
+pub fn mortar_of(stones: [DraftColumn]) -> Mortar {
+  Mortar { columns: stones.map(column => Column(column.floor, column.lumps)) }
+}
