@@ -60,6 +60,7 @@ view OrderCard() {
       match game.choice {
         :feather(index) => "Order {index + 1} of {orders.size}"
         :market(_) => "Market day"
+        :made(_) => "A painter's own order"
       }
     </p>
     <h2>{order.title}</h2>
@@ -67,7 +68,7 @@ view OrderCard() {
     <dl>
       <div><dt>"Presses"</dt><dd>"{game.attempt.presses.size}"</dd></div>
       <div><dt>"Par"</dt><dd>"{order.par}"</dd></div>
-      if game.record.best(order.title) is some(best) { <div><dt>"Best"</dt><dd>"{best}"</dd></div> }
+      if game.record.best(order.key()) is some(best) { <div><dt>"Best"</dt><dd>"{best}"</dd></div> }
     </dl>
     if game.choice is :market(_) {
       <div class="days">

@@ -1,5 +1,6 @@
 // Whether a draft makes an order that can be played.
-import ./draft { DraftColumn, mortar_of }
+import ./draft { Draft, DraftColumn, mortar_of }
+import ./orders { Order }
 import ./search { explore, search_limit, shortest_route }
 
 // There's a number key for each of these.
@@ -25,4 +26,16 @@ pub fn appraise(stones: [DraftColumn]) -> Appraisal {
   if visits.size >= search_limit { return :too_many_ways }
   if visits.any(visit => visit.mortar.height() > most_rows) { return :too_tall }
   if shortest_route(start) is :route(rows) { :par(rows.size) } else { :unfillable }
+}
+
+// It's none unless the draft has a par.
+pub fn order_from(draft: Draft) -> Order? {
+  :par(par) = appraise(draft.stones) else return none
+  Order {
+    title: draft.name(),
+    note: "These stones were picked by hand.",
+    par,
+    columns: mortar_of(draft.stones).columns,
+    made_key: draft.key(),
+  }
 }

@@ -1,21 +1,33 @@
-// Names an order, whether it's one of the peacock's or a market day's.
+// Names an order, whether it's one of the peacock's, a market day's or one that a player made.
 import json { Json }
 import time { Date }
+import ./appraisal { order_from }
+import ./draft { Draft }
 import ./market
 import ./orders { Order, orders }
 
 pub type OrderIndex = Int where 0 <= it < orders.size
-pub type Choice = feather(index: OrderIndex) | market(day: Date)
+pub type Choice = feather(index: OrderIndex) | market(day: Date) | made(draft: Draft)
 pub Choice is Json
 
 pub fn Choice.order(self) -> Order {
   match self {
     :feather(index) => orders[index]
     :market(day) => market.order_for(day)
+    :made(draft) => order_from(draft) else panic("only a draft that has a par is ever opened")
   }
 }
 
-// It's none for a feather, and for the calendar's first day.
+// A made order is known by its floors and starting stones, whatever its title.
+pub fn Choice.is_same_order(self, other: Choice) -> Bool {
+  if self is :made(one) and other is :made(another) {
+    one.stones == another.stones
+  } else {
+    self == other
+  }
+}
+
+// It's none unless this is a market day, and for the calendar's first day.
 pub fn Choice.previous_day(self) -> Choice? {
   claim (result is not none) == (self is :market(day) and day.plus_days(-1) is not none)
   claim if result is some(previous) {

@@ -1,5 +1,8 @@
 // An order as a player sets it out. Its types hold the editor's limits, so one that's read from a
 // link or from storage keeps within them too.
+import bytes { Bytes }
+import codec
+import json { Json }
 import ./column { Column, Floor }
 import ./lump { Lump }
 import ./mortar { Mortar }
@@ -21,6 +24,8 @@ pub data DraftColumn { floor: Floor, lumps: List<Lump> }
     and 1 <= lumps.size <= most_lumps
     and lumps.all(lump => lump.size <= largest_lump)
 
+pub DraftColumn is Json, Bytes
+
 fn is_allowed(floor: Floor) -> Bool {
   match floor {
     :solid => true
@@ -34,6 +39,7 @@ pub type Stones = List<DraftColumn> where fewest_columns <= it.size <= most_colu
 pub type Title = Text where it.char_count() <= longest_title
 
 pub data Draft { title: Title, stones: Stones }
+pub Draft is Json, Bytes
 
 // Every order that the page can open is within the limits.
 pub fn Draft.copy_of(order: Order) -> Draft {
@@ -46,6 +52,9 @@ pub fn Draft.copy_of(order: Order) -> Draft {
 pub fn Draft.name(self) -> Text {
   if @title.is_blank() { "Untitled" } else { @title }
 }
+
+// What its presses and its best are kept under. No other order has a title that begins like this.
+pub fn Draft.key(self) -> Text { "made:{codec.base64_url(bytes.encode(@stones))}" }
 
 pub fn mortar_of(stones: [DraftColumn]) -> Mortar {
   Mortar { columns: stones.map(column => Column(column.floor, column.lumps)) }

@@ -3,9 +3,11 @@ import locale
 import storage
 import time { Date }
 import ./advice { Advice, advise }
+import ./appraisal { order_from }
 import ./attempt { Attempt }
 import ./bookmark { Bookmark }
 import ./choice { Choice }
+import ./orders { Order }
 import ./record { Best, Record }
 import ./sound
 import ./stroke { Stroke }
@@ -21,8 +23,8 @@ live saved_record = storage.slot("record", Record())
 live backups = storage.records<Best>("bests")
 pub live record = @saved_record.value.restored(@backups.all.values())
 
-pub var choice = @saved_bookmark.value.choice
-pub var attempt = saved_attempt(@choice)
+pub var choice = left_off()
+pub var attempt = saved_attempt(@choice, @choice.order())
 pub live mortar = @attempt.mortar()
 pub live outcome = @mortar.outcome()
 
@@ -32,7 +34,7 @@ pub live next_day = @choice.next_day(@today)
 
 // However the order came to be filled, it has been entered among the bests.
 tested claim if @outcome == :filled {
-  @record.best(@attempt.order.title) is some(best) and best <= @attempt.presses.size
+  @record.best(@attempt.order.key()) is some(best) and best <= @attempt.presses.size
 }
 
 // The press whose pieces are still falling. It's only for show, since a press counts at once.
@@ -66,8 +68,14 @@ pub live forecast: Stroke? = if @aimed_row is some(row)
 // The hint that was asked for, which lasts until the mortar changes.
 pub var hint: Advice? = none
 
-fn saved_attempt(chosen: Choice) -> Attempt {
-  Attempt.resumed(chosen.order(), @saved_bookmark.value.presses_in(chosen))
+// What's saved may have been damaged, so a made order is judged again.
+fn left_off() -> Choice {
+  latest = @saved_bookmark.value.latest()
+  if latest is :made(draft) and order_from(draft) is none { :feather(0) } else { latest }
+}
+
+fn saved_attempt(chosen: Choice, order: Order) -> Attempt {
+  Attempt.resumed(order, @saved_bookmark.value.presses_in(chosen))
 }
 
 pub fn ask_for_hint() { @hint = advise(@attempt) }
@@ -116,7 +124,7 @@ pub fn open(chosen: Choice) {
   Window.scroll_into_view("order")
   if chosen == @choice { return }
   @choice = chosen
-  @attempt = saved_attempt(chosen)
+  @attempt = saved_attempt(chosen, chosen.order())
   if @outcome == :filled { @attempt = Attempt(@attempt.order) }
   after_change()
 }
@@ -147,6 +155,7 @@ pub fn open_next() {
       open_market()
     }
     :market(_) => open_previous_day()
+    :made(_) => open_market()
   }
 }
 

@@ -5,11 +5,11 @@ import ./orders { Order, orders }
 
 pub type Medal = unfilled | filled | perfect
 
-// The fewest presses in which each order has been filled, by its title.
+// The fewest presses in which each order has been filled, by its key.
 pub type Record { fewest: Map<Text, Size> = Map() }
 pub Record is Json
 
-// One order's best, as it's backed up.
+// One order's best, as it's backed up. `title` holds the order's key.
 pub data Best { title: Text, presses: Size }
 pub Best is Json
 
@@ -26,23 +26,21 @@ pub fn Record.new() -> Record {
   Record {}
 }
 
-pub fn Record.best(self, title: Str) -> Size? { @fewest.get(title) }
+pub fn Record.best(self, key: Str) -> Size? { @fewest.get(key) }
 
 pub fn Record.enter(edit self, attempt: Attempt) {
   spec is_filled = attempt.mortar().outcome() == :filled
   claim if not is_filled { identical(self, old self) }
   claim if is_filled {
-    @best(attempt.order.title)
-      == min(old @best(attempt.order.title) else attempt.presses.size, attempt.presses.size)
+    @best(attempt.order.key())
+      == min(old @best(attempt.order.key()) else attempt.presses.size, attempt.presses.size)
   }
 
   // No best is ever lost or made worse.
   claim every title, count in old @fewest { @best(title) is some(now) and now <= count }
 
   // No other order's best is set or changed.
-  claim every title: Text {
-    title == attempt.order.title or @best(title) == old @best(title)
-  }
+  claim every key: Text { key == attempt.order.key() or @best(key) == old @best(key) }
 
   // Filling an order paints its feather, and gilds it only at par.
   spec had = old @medal(attempt.order)
@@ -60,7 +58,7 @@ pub fn Record.enter(edit self, attempt: Attempt) {
 
   if attempt.mortar().outcome() != :filled { return }
   count = attempt.presses.size
-  @fewest[attempt.order.title] = min(@best(attempt.order.title) else count, count)
+  @fewest[attempt.order.key()] = min(@best(attempt.order.key()) else count, count)
 }
 
 pub fn Record.bests(self) -> List<Best> {
@@ -90,22 +88,22 @@ pub fn Record.restored(self, backups: [Best]) -> Record {
 }
 
 pub fn Record.medal(self, order: Order) -> Medal {
-  claim (result == :unfilled) == not @fewest.has(order.title)
-  claim (result == :perfect) == (@fewest.get(order.title) is some(best) and best <= order.par)
+  claim (result == :unfilled) == not @fewest.has(order.key())
+  claim (result == :perfect) == (@fewest.get(order.key()) is some(best) and best <= order.par)
 
-  count = @best(order.title) else return :unfilled
+  count = @best(order.key()) else return :unfilled
   if count <= order.par { :perfect } else { :filled }
 }
 
 pub fn Record.count(self, medal: Medal) -> Size {
   // The peacock is finished just when every one of its orders has been filled.
   claim if medal == :unfilled {
-    (result == 0) == every order in orders { @fewest.has(order.title) }
+    (result == 0) == every order in orders { @fewest.has(order.key()) }
   }
 
   // The count of gilded feathers takes in just the orders that were filled within par.
   claim if medal == :perfect {
-    result == orders.count(order => @fewest.get(order.title) is some(best) and best <= order.par)
+    result == orders.count(order => @fewest.get(order.key()) is some(best) and best <= order.par)
   }
 
   orders.count(order => @medal(order) == medal)
