@@ -1,11 +1,13 @@
 import icons { Icon }
 import widgets/shortcuts
+import widgets/toasts
 import ./bench { Bench }
 import ./commands { commands, run }
 import ./game
 import ./help { Help }
 import ./orders { orders }
 import ./peacock { Painting }
+import ./sharing
 import ./sound
 import ./words { Verdict }
 
@@ -49,6 +51,7 @@ view Page() {
     </section>
     <Controls/>
     <Painting/>
+    <toasts.ToastList/>
   </main>
 }
 

@@ -54,6 +54,13 @@ pub fn Attempt.resumed(take order: Order, presses: [Size]) -> Attempt {
 
 pub fn Attempt.mortar(self) -> Mortar { @order.mortar().after(@presses) }
 
+pub fn Attempt.retitle(edit self, title: Str) {
+  claim @order == Order { ..old @order, title }
+  claim @presses == old @presses and @dropped == old @dropped
+
+  @order.title = title
+}
+
 // Returns whether the press was made. One that would break nothing isn't, and so costs nothing.
 pub fn Attempt.press(edit self, row: Size) -> Bool {
   spec before = old @mortar()

@@ -1,7 +1,7 @@
 // Going from one market day to another. Tests begin at 09:00 UTC on 9 January 2027.
 import clock { FakeClock }
 import test_tabs { BrowserTab, css, open_blank_tab, wait }
-import ./playing { press_rows, scores, verdict }
+import ./playing { card, press_rows, scores, verdict }
 
 with test_tabs, Clock = FakeClock { ms: 1_799_485_200_000 }
 
@@ -13,9 +13,6 @@ fn open_todays_order(zone: Str = "UTC") -> BrowserTab {
   tab.click("Today's order")
   tab
 }
-
-// The order's title, its presses, its par and any best.
-fn card(tab: BrowserTab) -> Text { (tab.texts(css(".order h2")) + scores(tab)).join(", ") }
 
 test "each day goes on from where it was left, or starts afresh if it was left filled" {
   set_time_limit(120s)

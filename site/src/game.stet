@@ -7,6 +7,7 @@ import ./appraisal { order_from }
 import ./attempt { Attempt }
 import ./bookmark { Bookmark }
 import ./choice { Choice }
+import ./draft { Draft }
 import ./orders { Order }
 import ./record { Best, Record }
 import ./sound
@@ -119,12 +120,32 @@ pub fn start_over() {
   after_change()
 }
 
-// An order goes on from where it was left, unless it was left filled.
 pub fn open(chosen: Choice) {
   Window.scroll_into_view("order")
-  if chosen == @choice { return }
+  if chosen != @choice { switch_to(chosen, chosen.order()) }
+}
+
+// Returns false, and changes nothing, unless the draft has a par.
+pub fn open_made(draft: Draft) -> Bool {
+  order = order_from(draft) else return false
+  chosen = Choice.made(draft)
+  Window.scroll_into_view("order")
+  if chosen.is_same_order(@choice) and @outcome != :filled {
+    // This is no move, so it mustn't save these presses over another tab's.
+    @choice = chosen
+    @attempt.retitle(order.title)
+    @saved_bookmark.change(it => it.move_to(chosen, it.presses_in(chosen)))
+  } else {
+    switch_to(chosen, order)
+  }
+
+  true
+}
+
+// An order goes on from where it was left, unless it was left filled.
+fn switch_to(chosen: Choice, order: Order) {
   @choice = chosen
-  @attempt = saved_attempt(chosen, chosen.order())
+  @attempt = saved_attempt(chosen, order)
   if @outcome == :filled { @attempt = Attempt(@attempt.order) }
   after_change()
 }

@@ -1,5 +1,7 @@
 // Helpers for the page tests.
 import test_tabs { BrowserTab, css, wait }
+import ./link
+import ./spelling { drafted }
 
 // Rows are numbered from 1, as they are on the page. It waits for the pieces to land.
 pub fn press_rows(tab: BrowserTab, rows: [Int]) {
@@ -24,6 +26,13 @@ pub fn jars(tab: BrowserTab) -> List<Text> { tab.texts(css(".tag .count")) }
 
 pub fn scores(tab: BrowserTab) -> List<Text> { tab.texts(css(".order dd")) }
 
+// The order's title, its presses, its par and any best.
+pub fn card(tab: BrowserTab) -> Text { (tab.texts(css(".order h2")) + scores(tab)).join(", ") }
+
 pub fn verdict(tab: BrowserTab) -> List<Text> { tab.texts(css(".verdict h3, .verdict p")) }
 
 pub fn caption(tab: BrowserTab) -> Text { tab.texts(css(".caption")).join("") }
+
+pub fn link_to(columns: Str, title: Str = "") -> Text {
+  "/#{link.fragment_for(drafted(columns, title: title))}"
+}

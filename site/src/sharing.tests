@@ -1,0 +1,82 @@
+import test_tabs { BrowserTab, css, open_blank_tab, open_tab, wait }
+import ./playing { caption, card, link_to, press_rows, verdict }
+
+with test_tabs
+
+const refusal = "This link doesn't hold an order that can be played."
+const zurich = "Zürich #1 & <b>rz</b> 50%"
+const stones = "solid g5 g2 g7 | jar 4x3 b8 b5 b10"
+
+test "a link opens its order, with exactly its title" {
+  tab = open_tab(link_to(stones, title: zurich))
+  expect card(tab) == "{zurich}, 0, 5" and not tab.is_visible(refusal)
+  press_rows(tab, [1, 3, 2, 2, 2])
+  expect verdict(tab)[0] == "A perfect grind"
+}
+
+test "a reload stays on the latest order, and so does a link that's cut short" {
+  set_time_limit(120s)
+  link = link_to(stones, title: zurich)
+  tab = open_tab(link)
+  press_rows(tab, [1, 3])
+  tab.click("Order 3")
+  press_rows(tab, [1])
+  tab.reload()
+  expect card(tab) == "Grit, 1, 3"
+  for size in [link.size - 1, link.size - 5, "/#ord".size, "/#".size] {
+    other = open_tab(link[..size])
+    expect other.is_visible(refusal) and card(other) == "Grit, 1, 3"
+    other.reload()
+    expect not other.is_visible(refusal)
+    other.close()
+    tab.visit(link[..size])
+    expect tab.count(css(".toast")) == 1 and card(tab) == "Grit, 1, 3"
+  }
+
+  tab.visit(link)
+  expect card(tab) == "{zurich}, 2, 5" and not tab.is_visible(refusal)
+}
+
+fn stored(tab: BrowserTab) -> List<(Text, Text?)> {
+  tab.stored_keys(:local).map(key => (copy key, tab.stored(:local, key)))
+}
+
+test "a link that's unreadable, or that the editor wouldn't allow, changes nothing" {
+  first = open_tab(link_to(stones, title: "Kept"))
+  first.press("1")
+  before = stored(first)
+  for link in [
+    "/#order=%FF%.end",
+    "/#order=AAAA.end",
+    link_to("solid g3 g4 g3 | pail 3 b9 b7 b6"),
+    link_to("solid g3 g4 g3 | jar 3x3 b9 b3 b6"),
+    link_to("solid g2 g3 g4 g5 | solid g19 g18 g17 g16 | jar 5x2 b19 b18 b17 b16"),
+    link_to("solid g4 g4 g4 g4 | jar 1x3 b19 b16 b6 b6"),
+    link_to("solid g3 g4 g3 | jar 3x3 g9 g7 b6"),
+  ] {
+    tab = open_tab(link)
+    expect tab.is_visible(refusal) and card(tab) == "Kept, 1, 5" and stored(tab) == before
+    tab.close()
+  }
+}
+
+test "a link to the open order gives it a new title, and starts it afresh only if it's filled" {
+  tab = open_tab(link_to(stones, title: " \u{3000}"))
+  expect card(tab) == "Untitled, 0, 5"
+  press_rows(tab, [1, 3])
+  tab.visit(link_to(stones, title: "Again"))
+  expect card(tab) == "Again, 2, 5"
+  tab.reload()
+  expect card(tab) == "Again, 2, 5"
+  press_rows(tab, [2, 2, 2])
+  tab.visit(link_to(stones, title: "Again"))
+  expect card(tab) == "Again, 0, 5, 5"
+}
+
+// This is what's left when storage has room for the last press, but not for the best.
+test "a link doesn't cost the order that came back filled its feather" {
+  tab = open_blank_tab()
+  tab.store(:local, "bookmark", `{"choice":{"feather":0},"presses":[0,0]}`)
+  tab.visit(link_to(stones))
+  expect card(tab) == "Untitled, 0, 5" and tab.is_visible("1 of 18 painted, 1 gilded")
+}
