@@ -79,6 +79,7 @@ dd { margin: 0; font-size: 1.5rem; font-weight: 700; font-variant-numeric: linin
   }
 
   h1 { font-size: 1.25rem; }
+  header button:not(.icon) { padding-inline: 10px; }
   .ledge { min-height: 3.9em; }
   .caption { font-size: 0.88rem; }
 

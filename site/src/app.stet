@@ -3,9 +3,11 @@ import widgets/shortcuts
 import widgets/toasts
 import ./bench { Bench }
 import ./commands { commands, run }
+import ./editor { Editor }
 import ./game
 import ./help { Help }
 import ./orders { orders }
+import ./panel
 import ./peacock { Painting }
 import ./sharing
 import ./sound
@@ -13,18 +15,20 @@ import ./words { Verdict }
 
 view Page() {
   var keys = shortcuts.Listener()
-  var shows_help = false
 
   <main
     class="workshop dark"
-    on.keydown={if @keys.press(event, commands) is some(move) { run(move) }}
+    on.keydown={if panel.shown is none and @keys.press(event, commands) is some(move) { run(move) }}
   >
     <header>
       <h1>"Grinding for " <em>"Blue"</em></h1>
       <button class="ghost" aria-label="Today's order" on.click={game.open_market()}>
         <Icon name={icons.calendar_days}/><span class="wide-only">"Today's order"</span>
       </button>
-      <button class="ghost" aria-label="How to play" on.click={@shows_help = true}>
+      <button class="ghost" aria-label="Make an order" on.click={editor.open()}>
+        <Icon name={icons.pencil}/><span class="wide-only">"Make an order"</span>
+      </button>
+      <button class="ghost" aria-label="How to play" on.click={panel.show(:help)}>
         <Icon name={icons.book_open}/><span class="wide-only">"How to play"</span>
       </button>
       <button
@@ -36,7 +40,11 @@ view Page() {
         <Icon name={if sound.is_muted { icons.volume_x } else { icons.volume_2 }}/>
       </button>
     </header>
-    if @shows_help { <Help on.close={@shows_help = false}/> }
+    match panel.shown {
+      some(:help) => <Help on.close={panel.close()}/>
+      some(:editor) => <Editor/>
+      none => {}
+    }
     <OrderCard/>
     <section class="stage">
       <div class="drawing"><Bench/></div>

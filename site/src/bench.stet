@@ -74,7 +74,7 @@ fn wall_outline(width: F64) -> Text {
     + "H18 q-56 0 -56 -56 c0 -96 0 -206 -14 -280 q-12 -10 -6 -22 z"
 }
 
-view Bowl(width: F64) {
+pub view Bowl(width: F64) {
   <rect class="benchtop" x="-2000" y={bench_y} width="5000" height="400"/>
   <rect class="bench-edge" x="-2000" y={bench_y} width="5000" height="5"/>
   <path class="leg" d="M-14 20 h24 L-8 {bench_y} h-20 z"/>

@@ -8,7 +8,8 @@ import ./search { shortest_route }
 // `par` is the fewest presses that fill the order.
 pub data Order { title: Text, note: Text, par: Size, columns: List<Column>, made_key: Text? = none }
 
-// What its best is kept under. That's its title, unless a player made it and could call it anything.
+// What its best is kept under. That's its title, unless a player made it and could call it
+// anything.
 pub fn Order.key(self) -> Text { @made_key else @title }
 
 pub fn Order.mortar(self) -> Mortar { Mortar { columns: @columns } }

@@ -4,6 +4,7 @@ import router
 import widgets/toasts
 import ./game
 import ./link
+import ./panel
 
 // A link that's pasted into an open tab changes the address without loading the page again.
 task follow_links {
@@ -17,6 +18,7 @@ task follow_links {
 fn follow(fragment: Str) {
   if link.draft_in(fragment) is some(draft) and game.open_made(draft) {
     refuse_link.stop()
+    panel.close()
   } else {
     refuse_link()
   }

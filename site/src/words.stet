@@ -1,7 +1,9 @@
 // Puts the state of the game into sentences.
 import ./advice { Advice }
+import ./appraisal { Appraisal }
 import ./attempt { Attempt }
 import ./column { Column }
+import ./draft { DraftColumn }
 import ./lump { Lump }
 import ./mortar { Mortar }
 import ./piles { is_fewest }
@@ -26,6 +28,20 @@ pub fn floor(column: Column) -> Text {
       "a sieve of size {grade}, over a jar with {column.pigment()} of {wanted} blue {grade}s{grit}"
     }
   }
+}
+
+// For someone who can't see the drawing.
+pub fn column_contents(column: DraftColumn) -> Text {
+  "{column.lumps.map(name).join(", ")}, on {floor(Column(column.floor, []))}"
+}
+
+pub table appraisal(found: Appraisal) -> Text {
+  :no_jar            => "Add a jar."
+  :falls_through(at) => "A lump in column {at + 1} would fall through its sieve."
+  :too_many_ways     => "There are too many ways to grind this."
+  :too_tall          => "The heap could grow past nine rows."
+  :unfillable        => "This order can't be filled."
+  :par(count)        => "Par {count}"
 }
 
 pub fn split(pieces: [Lump]) -> Text { pieces.map(piece => "{piece.size}").join("+") }

@@ -1,0 +1,47 @@
+// Helpers for the tests that use the editor.
+import test_tabs { BrowserTab, css, open_blank_tab }
+
+pub fn open_muted(address: Str = "/", browser: Str = "tab") -> BrowserTab {
+  tab = open_blank_tab(browser: browser)
+  tab.store(:local, "muted", "true")
+  tab.visit(address)
+  tab
+}
+
+pub fn edit_copy_of(order: Int) -> BrowserTab {
+  tab = open_muted()
+  tab.click("Order {order}")
+  tab.click("Make an order")
+  tab
+}
+
+// Columns are numbered from 1.
+pub fn set_field(tab: BrowserTab, column: Int, field: Str, value: Str) {
+  tab.click("Column {column}")
+  tab.type(field, value)
+}
+
+pub fn appraisal(tab: BrowserTab) -> Text { tab.texts(css(".appraisal")).join("") }
+
+// What the editor draws, spelled as in spelling.tests.
+pub fn sketched(tab: BrowserTab) -> Text {
+  List.filled_by(tab.count(css(".sketch .stack")), at => sketched_column(tab, at + 1)).join(" | ")
+}
+
+fn sketched_column(tab: BrowserTab, column: Int) -> Text {
+  outlet = ".sketch [aria-label=\"Column {column}\"]"
+  mark = tab.texts(css("{outlet} .sieve")).join("").trim_prefix("≤ ")
+  floor: Text = match tab.texts(css("{outlet} .count")) {
+    [count] => "jar {count.trim_prefix("0/")}x{mark}"
+    else => if mark.is_empty() { "solid" } else { "pail {mark}" }
+  }
+
+  stack = ".sketch .stack:nth-of-type({column})"
+  sizes = tab.texts(css("{stack} .stone"))
+  lumps = List.filled_by(sizes.size, row => {
+    is_blue = tab.count(css("{stack} > :nth-child({row + 1}) .blue")) == 1
+    "{if is_blue { "b" } else { "g" }}{sizes[row]}"
+  })
+
+  "{floor} {lumps.join(" ")}"
+}

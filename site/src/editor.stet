@@ -1,0 +1,115 @@
+// The editor, in which a player makes an order.
+import icons { Icon }
+import storage
+import widgets/dialog
+import ./appraisal { appraise }
+import ./column_fields { ColumnFields }
+import ./draft { Draft, DraftColumn, Stones, Title, fewest_columns, longest_title, most_columns }
+import ./game
+import ./lump { gray }
+import ./panel
+import ./sketch { Sketch }
+import ./words
+
+live saved = storage.slot<Draft?>("draft", none)
+
+pub fn open() {
+  if @saved.value is none { copy_open_order() }
+  panel.show(:editor)
+}
+
+fn copy_open_order() { @saved.set(Draft.copy_of(game.attempt.order)) }
+
+fn play(draft: Draft) {
+  if game.open_made(draft) { panel.close() }
+}
+
+pub view Editor() {
+  <dialog.Dialog class="editor" aria-label="Order editor" on.close={panel.close()}>
+    <header>
+      <h2 tabindex="-1" autofocus>"Make an order"</h2>
+      <button class="ghost icon" aria-label="Close" on.click={panel.close()}>
+        <Icon name={icons.x}/>
+      </button>
+    </header>
+    <Desk draft={@saved.value else Draft.copy_of(game.attempt.order)}/>
+  </dialog.Dialog>
+}
+
+view Desk(draft: Draft) {
+  // Typing a title leaves the stones as they are, and so starts no search.
+  live stones = draft.stones
+  live appraisal = appraise(@stones)
+
+  <div class="desk">
+    <div class="naming">
+      <TitleField title={draft.title} on.change={@saved.set(Draft { ..draft, title: value })}/>
+      <button on.click={copy_open_order()}>"Copy the open order"</button>
+    </div>
+    <Columns stones={@stones} on.change={@saved.set(Draft { ..draft, stones: value })}/>
+  </div>
+  <footer>
+    <p class="appraisal" class.playable={@appraisal is :par(_)} role="status">
+      {words.appraisal(@appraisal)}
+    </p>
+    <button class="primary" disabled={@appraisal is not :par(_)} on.click={play(draft)}>
+      "Play it"
+    </button>
+  </footer>
+}
+
+// `maxlength` would count an emoji as two, so the field is tied to a var, and that's cut instead.
+view TitleField(title: Str, on.change: Title) {
+  var typed: Text = title
+
+  task follow_title {
+    restart on title
+
+    @typed = title
+  }
+
+  fn save() {
+    @typed = @typed.first_chars(longest_title)
+    on.change(@typed)
+  }
+
+  <label>
+    "Title"
+    <input
+      dir="auto"
+      autocomplete="off"
+      placeholder="Untitled"
+      value={edit @typed}
+      on.input={save()}
+    />
+  </label>
+}
+
+view Columns(stones: Stones, on.change: Stones) {
+  var picked: Size = 0
+
+  // The column that was picked may have been removed since, here or in another tab.
+  live at = min(@picked, stones.size - 1)
+
+  fn replace_column(columns: [DraftColumn]) {
+    on.change(stones[..@at] + columns + stones[@at + 1..])
+  }
+
+  fn add_column() {
+    next = @at + 1
+    replace_column([stones[@at], DraftColumn { floor: :solid, lumps: [gray(7)] }])
+    @picked = next
+  }
+
+  <Sketch stones={stones} picked={@at} on.pick={@picked = value}/>
+  <section class="column" aria-label="The chosen column" tabindex="-1">
+    <h3>"Column {@at + 1} of {stones.size}"</h3>
+    <ColumnFields column={stones[@at]} on.change={replace_column([value])}/>
+    <div class="pair">
+      <button disabled={stones.size == most_columns} on.click={add_column()}>"Add a column"</button>
+      <button disabled={stones.size == fewest_columns} on.click={replace_column([])}>
+        "Remove column"
+      </button>
+    </div>
+  </section>
+}

@@ -1,0 +1,8 @@
+// Which dialog is open over the game.
+
+pub type Panel = help | editor
+
+pub var shown: Panel? = none
+
+pub fn show(panel: Panel) { @shown = panel }
+pub fn close() { @shown = none }
