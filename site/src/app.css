@@ -38,17 +38,17 @@ h1 em { color: #86a2ff; }
 .order, .verdict { border-radius: 10px; background: var(--paper); color: var(--ink); }
 
 .order { grid-area: order; padding: 16px 20px; }
-.order h2 { margin: 0 0 4px; color: var(--lapis); font-size: 1.55rem; }
+.order h2 { margin: 0 0 4px; color: var(--lapis); font-size: 1.55rem; overflow-wrap: anywhere; white-space: pre-wrap; }
 .eyebrow, dt { margin: 0; color: var(--faded-ink); font-size: 0.75rem; letter-spacing: 0.12em; text-transform: uppercase; }
 .note { min-height: 4.05em; margin: 0; line-height: 1.35; }
 dl { display: flex; gap: 28px; margin: 10px 0 0; padding-top: 8px; border-top: 1px solid #d6c7a4; }
 dl div { display: flex; align-items: baseline; gap: 8px; }
 dd { margin: 0; font-size: 1.5rem; font-weight: 700; font-variant-numeric: lining-nums; }
 
-.days { margin-top: 10px; }
+.errands { flex-wrap: wrap; margin-top: 10px; }
 .controls { grid-area: controls; }
-.days, .controls { display: flex; gap: 8px; }
-.days button, .controls button { flex: 1 1 auto; min-height: 44px; }
+.errands, .controls { display: flex; gap: 8px; }
+.errands :global(button), .controls button { flex: 1 1 auto; min-height: 44px; }
 
 .ending { display: flex; justify-content: center; }
 
@@ -90,7 +90,7 @@ dd { margin: 0; font-size: 1.5rem; font-weight: 700; font-variant-numeric: linin
   .note { min-height: 0; font-size: 0.92rem; }
   dl { margin-top: 6px; padding-top: 2px; }
   dd { font-size: 1.2rem; }
-  .days { margin: 2px 0 4px; }
+  .errands { margin: 2px 0 4px; }
   .verdict { gap: 12px; padding: 4px 8px 4px 12px; font-size: 0.9rem; }
   .verdict h3 { font-size: 1.1rem; }
 }

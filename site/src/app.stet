@@ -9,7 +9,7 @@ import ./help { Help }
 import ./orders { orders }
 import ./panel
 import ./peacock { Painting }
-import ./sharing
+import ./sharing { CopyLink }
 import ./sound
 import ./words { Verdict }
 
@@ -74,7 +74,7 @@ view OrderCard() {
         :made(_) => "A painter's own order"
       }
     </p>
-    <h2>{order.title}</h2>
+    <h2 dir="auto">{order.title}</h2>
     <p class="note">{order.note}</p>
     <dl>
       <div><dt>"Presses"</dt><dd>"{game.attempt.presses.size}"</dd></div>
@@ -82,7 +82,7 @@ view OrderCard() {
       if game.record.best(order.key()) is some(best) { <div><dt>"Best"</dt><dd>"{best}"</dd></div> }
     </dl>
     if game.choice is :market(_) {
-      <div class="days">
+      <div class="errands">
         <button on.click={game.open_previous_day()}>
           <Icon name={icons.chevron_left}/>"Previous day"
         </button>
@@ -90,6 +90,9 @@ view OrderCard() {
           "Next day"<Icon name={icons.chevron_right}/>
         </button>
       </div>
+    }
+    if game.choice is :made(draft) {
+      <div class="errands"><CopyLink draft={draft}/></div>
     }
   </section>
 }

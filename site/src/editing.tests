@@ -45,3 +45,10 @@ fn sketched_column(tab: BrowserTab, column: Int) -> Text {
 
   "{floor} {lumps.join(" ")}"
 }
+
+// The copied link without its origin, which is how a test's tab takes an address.
+pub fn copied_address(tab: BrowserTab) -> Text {
+  link = tab.copied() else panic("nothing was copied")
+  expect link.starts_with("http")
+  "/{link.split_n('/', 4)[3]}"
+}

@@ -40,5 +40,5 @@ footer { display: flex; flex-wrap: wrap; align-items: center; gap: 8px; }
   h2 { font-size: 1.15rem; }
   .desk { grid-template: none / minmax(0, 1fr); grid-auto-rows: max-content; }
   .appraisal { flex-basis: 100%; text-align: center; }
-  footer > button { flex: 1; }
+  footer > :global(button) { flex: 1; }
 }

@@ -8,6 +8,7 @@ import ./draft { Draft, DraftColumn, Stones, Title, fewest_columns, longest_titl
 import ./game
 import ./lump { gray }
 import ./panel
+import ./sharing { CopyLink }
 import ./sketch { Sketch }
 import ./words
 
@@ -40,6 +41,7 @@ view Desk(draft: Draft) {
   // Typing a title leaves the stones as they are, and so starts no search.
   live stones = draft.stones
   live appraisal = appraise(@stones)
+  live has_par = @appraisal is :par(_)
 
   <div class="desk">
     <div class="naming">
@@ -49,12 +51,9 @@ view Desk(draft: Draft) {
     <Columns stones={@stones} on.change={@saved.set(Draft { ..draft, stones: value })}/>
   </div>
   <footer>
-    <p class="appraisal" class.playable={@appraisal is :par(_)} role="status">
-      {words.appraisal(@appraisal)}
-    </p>
-    <button class="primary" disabled={@appraisal is not :par(_)} on.click={play(draft)}>
-      "Play it"
-    </button>
+    <p class="appraisal" class.playable={@has_par} role="status">{words.appraisal(@appraisal)}</p>
+    <CopyLink draft={draft} is_disabled={not @has_par}/>
+    <button class="primary" disabled={not @has_par} on.click={play(draft)}>"Play it"</button>
   </footer>
 }
 

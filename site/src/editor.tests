@@ -38,7 +38,7 @@ test "a draft has the starting stones, and neither another order nor a link chan
 }
 
 fn expect_refusal(tab: BrowserTab, reason: Str) {
-  expect appraisal(tab) == reason and tab.is_disabled("Play it")
+  expect appraisal(tab) == reason and tab.is_disabled("Play it") and tab.is_disabled("Copy link")
 }
 
 test "a draft with a falling lump, no jar or no way to fill it can't be played" {
@@ -50,7 +50,7 @@ test "a draft with a falling lump, no jar or no way to fill it can't be played" 
   expect_refusal(tab, "Add a jar.")
   tab.click("Copy the open order")
   tab.type("Color in row 1", "Gray")
-  expect appraisal(tab) == "Par 2" and tab.is_enabled("Play it")
+  expect appraisal(tab) == "Par 2" and tab.is_enabled("Play it") and tab.is_enabled("Copy link")
   tab.type("Color in row 2", "Gray")
   expect_refusal(tab, "This order can't be filled.")
 }

@@ -1,7 +1,9 @@
-// Opens the order in a link.
+// Copies an order's link, and opens the order in one.
 import browser
+import icons { Icon }
 import router
 import widgets/toasts
+import ./draft { Draft }
 import ./game
 import ./link
 import ./panel
@@ -36,4 +38,33 @@ action refuse_link() {
     kind: :error,
     duration: 0s,
   )
+}
+
+// The link shows for as long as it's the draft's. It takes a line of its own in a row that wraps.
+pub view CopyLink(draft: Draft, is_disabled: Bool = false) {
+  live address = "{window.origin}/#{link.fragment_for(draft)}"
+  var shown: Text? = none
+  var news = ""
+
+  action copy_link() {
+    restart if running
+
+    @shown = @address
+    @news = ""
+    @news = if await Clipboard.write(@address) { "Copied." } else { "Copy it from here." }
+  }
+
+  <button disabled={is_disabled} on.click={copy_link()}>
+    <Icon name={icons.link}/>"Copy link"
+  </button>
+  if @shown == @address {
+    <div class="shown-link">
+      <input readonly aria-label="Link" value={@address} on.focus={select_all(event.handle)}/>
+      <span role="status">{@news}</span>
+    </div>
+  }
+}
+
+fn select_all(event: EventHandle) {
+  if browser.event_of(event)?.target?.as<HTMLInputElement>() is some(field) { field.select() }
 }

@@ -1,5 +1,6 @@
-import test_tabs { BrowserTab, css, open_blank_tab, open_tab, wait }
-import ./playing { caption, card, link_to, press_rows, verdict }
+import test_tabs { BrowserTab, css, open_blank_tab, open_tab }
+import ./editing { appraisal, copied_address, open_muted, set_field }
+import ./playing { card, link_to, press_rows, verdict }
 
 with test_tabs
 
@@ -7,11 +8,32 @@ const refusal = "This link doesn't hold an order that can be played."
 const zurich = "Zürich #1 & <b>rz</b> 50%"
 const stones = "solid g5 g2 g7 | jar 4x3 b8 b5 b10"
 
-test "a link opens its order, with exactly its title" {
-  tab = open_tab(link_to(stones, title: zurich))
+test "a link that's copied in the editor opens that order in another browser" {
+  mine = open_muted()
+  mine.click("Order 2")
+  press_rows(mine, [1])
+  mine.click("Make an order")
+  set_field(mine, 2, "Jar wants", "4")
+  expect appraisal(mine) == "Par 5"
+  mine.type("Title", zurich)
+  mine.click("Copy link")
+  link = mine.copied() else ""
+  expect mine.value("Link") == link and mine.is_visible("Copied.")
+
+  // A link that's no longer the draft's isn't left showing.
+  mine.type("Jar wants", "3")
+  expect not mine.is_visible("Link")
+  mine.click("Close")
+  expect card(mine) == "What Is Left, 1, 3"
+
+  tab = open_muted(copied_address(mine), browser: "friend")
   expect card(tab) == "{zurich}, 0, 5" and not tab.is_visible(refusal)
   press_rows(tab, [1, 3, 2, 2, 2])
   expect verdict(tab)[0] == "A perfect grind"
+
+  // The card's link is the same one, with no presses or best in it.
+  tab.click("Copy link")
+  expect copied_address(tab) == copied_address(mine) and tab.copied() == tab.value("Link")
 }
 
 test "a reload stays on the latest order, and so does a link that's cut short" {
