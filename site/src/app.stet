@@ -6,6 +6,7 @@ import ./commands { commands, run }
 import ./editor { Editor }
 import ./game
 import ./help { Help }
+import ./my_orders { MyOrders, MyOrdersButton }
 import ./orders { orders }
 import ./panel
 import ./peacock { Painting }
@@ -43,6 +44,7 @@ view Page() {
     match panel.shown {
       some(:help) => <Help on.close={panel.close()}/>
       some(:editor) => <Editor/>
+      some(:my_orders) => <MyOrders/>
       none => {}
     }
     <OrderCard/>
@@ -92,7 +94,7 @@ view OrderCard() {
       </div>
     }
     if game.choice is :made(draft) {
-      <div class="errands"><CopyLink draft={draft}/></div>
+      <div class="errands"><CopyLink draft={draft}/><MyOrdersButton/></div>
     }
   </section>
 }
@@ -138,7 +140,11 @@ view Ending(verdict: Verdict) {
     </div>
     if game.outcome == :filled {
       <button class="primary" on.click={game.open_next()}>
-        if game.choice is :market(_) { "The day before" } else { "Next order" }
+        match game.choice {
+          :feather(_) => "Next order"
+          :market(_) => "The day before"
+          :made(_) => "My orders"
+        }
       </button>
     } else {
       <button class="primary" on.click={game.undo()}>"Take it back"</button>

@@ -52,3 +52,14 @@ pub fn copied_address(tab: BrowserTab) -> Text {
   expect link.starts_with("http")
   "/{link.split_n('/', 4)[3]}"
 }
+
+// Each entry of "My orders", as in "Two: Par 2, Best 3".
+pub fn listed(tab: BrowserTab) -> List<Text> {
+  (titles, figures) = (tab.texts(css(".my-orders strong")), tab.texts(css(".my-orders small")))
+  List.filled_by(titles.size, at => "{titles[at]}: {figures[at]}")
+}
+
+pub fn show_list(tab: BrowserTab) {
+  tab.click("Make an order")
+  tab.click(css(".editor button", text: "My orders"))
+}

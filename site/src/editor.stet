@@ -7,6 +7,7 @@ import ./column_fields { ColumnFields }
 import ./draft { Draft, DraftColumn, Stones, Title, fewest_columns, longest_title, most_columns }
 import ./game
 import ./lump { gray }
+import ./my_orders { MyOrdersButton }
 import ./panel
 import ./sharing { CopyLink }
 import ./sketch { Sketch }
@@ -29,6 +30,7 @@ pub view Editor() {
   <dialog.Dialog class="editor" aria-label="Order editor" on.close={panel.close()}>
     <header>
       <h2 tabindex="-1" autofocus>"Make an order"</h2>
+      <MyOrdersButton class="ghost"/>
       <button class="ghost icon" aria-label="Close" on.click={panel.close()}>
         <Icon name={icons.x}/>
       </button>

@@ -9,7 +9,9 @@ import ./bookmark { Bookmark }
 import ./choice { Choice }
 import ./draft { Draft }
 import ./orders { Order }
+import ./panel
 import ./record { Best, Record }
+import ./shelf { Listing, Shelf }
 import ./sound
 import ./stroke { Stroke }
 
@@ -23,6 +25,9 @@ live saved_bookmark = storage.slot("bookmark", Bookmark())
 live saved_record = storage.slot("record", Record())
 live backups = storage.records<Best>("bests")
 pub live record = @saved_record.value.restored(@backups.all.values())
+
+live saved_shelf = storage.slot("shelf", Shelf())
+pub live shelf = @saved_shelf.value
 
 pub var choice = left_off()
 pub var attempt = saved_attempt(@choice, @choice.order())
@@ -139,8 +144,11 @@ pub fn open_made(draft: Draft) -> Bool {
     switch_to(chosen, order)
   }
 
+  @saved_shelf.change(it => it.put_first(Listing { draft, par: order.par }))
   true
 }
+
+pub fn unlist(draft: Draft) { @saved_shelf.change(it => it.remove(draft)) }
 
 // An order goes on from where it was left, unless it was left filled.
 fn switch_to(chosen: Choice, order: Order) {
@@ -176,7 +184,7 @@ pub fn open_next() {
       open_market()
     }
     :market(_) => open_previous_day()
-    :made(_) => open_market()
+    :made(_) => panel.show(:my_orders)
   }
 }
 
@@ -191,6 +199,7 @@ fn after_change() {
   @aims.retain(it => it.row < height)
 
   save_record()
+  if @saved_shelf.has_failed { @saved_shelf.change(_ => {}) }
   (chosen, presses) = (@choice, @attempt.presses)
   @saved_bookmark.change(it => it.move_to(chosen, presses))
 }

@@ -1,6 +1,6 @@
 // Which dialog is open over the game.
 
-pub type Panel = help | editor
+pub type Panel = help | editor | my_orders
 
 pub var shown: Panel? = none
 

@@ -1,0 +1,50 @@
+// The list of made orders.
+import icons { Icon }
+import widgets/dialog
+import ./game
+import ./panel
+import ./shelf { Listing }
+
+pub view MyOrders() {
+  <dialog.Dialog class="my-orders" aria-label="My orders" on.close={panel.close()}>
+    <h2 id="my-orders" tabindex="-1" autofocus>"My orders"</h2>
+    if game.shelf.listings.is_empty() {
+      <p class="muted">
+        "An order that you make and play, or open from a link, will be kept here."
+      </p>
+    } else {
+      <ul class="list">
+        for listing in game.shelf.listings key listing.draft.key() { <Entry listing={listing}/> }
+      </ul>
+    }
+    <footer><button class="primary" on.click={panel.close()}>"Back to the mortar"</button></footer>
+  </dialog.Dialog>
+}
+
+view Entry(listing: Listing) {
+  draft = listing.draft
+
+  <li>
+    <button class="plain" on.click={if game.open_made(draft) { panel.close() }}>
+      <strong><bdi>{draft.name()}</bdi></strong>
+      <small>
+        "Par {listing.par}"
+        if game.record.best(draft.key()) is some(best) { ", Best {best}" }
+      </small>
+    </button>
+    <button
+      class="ghost"
+      aria-label="Remove {draft.name()}"
+      on.click={
+        game.unlist(draft)
+        Window.focus("my-orders")
+      }
+    >
+      <Icon name={icons.trash_2}/>"Remove"
+    </button>
+  </li>
+}
+
+pub view MyOrdersButton(...button) {
+  <button on.click={panel.show(:my_orders)} ...><Icon name={icons.list}/>"My orders"</button>
+}
