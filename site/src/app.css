@@ -84,10 +84,17 @@ dd { margin: 0; font-size: 1.5rem; font-weight: 700; font-variant-numeric: linin
   .caption { font-size: 0.88rem; }
 
   /* The header, the order's card and a verdict need about 330px of the first screen. */
-  .drawing :global(svg) { height: auto; max-height: max(min(62dvh, 100dvh - 330px), 330px); }
+  .workshop { --taken: 330px; }
+  .workshop:has(.made :global(.shown-link)) { --taken: 380px; }
+  .drawing :global(svg) { height: auto; max-height: max(min(62dvh, 100dvh - var(--taken)), 330px); }
   .order { padding: 10px 14px 6px; }
   .order h2 { font-size: 1.25rem; }
   .note { min-height: 0; font-size: 0.92rem; }
+
+  /* A made order's title may take three lines. */
+  .made h2 { font-size: 1.1rem; }
+  .made .note { display: none; }
+
   dl { margin-top: 6px; padding-top: 2px; }
   dd { font-size: 1.2rem; }
   .errands { margin: 2px 0 4px; }

@@ -68,7 +68,7 @@ view Page() {
 view OrderCard() {
   order = game.attempt.order
 
-  <section class="order" id="order">
+  <section class="order" class.made={game.choice is :made(_)} id="order">
     <p class="eyebrow">
       match game.choice {
         :feather(index) => "Order {index + 1} of {orders.size}"

@@ -25,6 +25,12 @@ pub view Help(on.close) {
       "A sieve marked ≤ 3 passes every piece of 3 or less in its column. Its jar wants blue 3s. Finer "
       "blue is wasted as dust, and any gray spoils the jar. A slop pail takes anything."
     </p>
+    <p>
+      <strong>"Set a puzzle for a friend. "</strong>
+      "“Make an order” lets you lay out your own stones, sieves and jars. Once it has a par, play it, "
+      "or choose “Copy link” and send it. “My orders” lists those that you've opened, and N goes there "
+      "from one that's filled. They keep their own bests, and paint no feathers."
+    </p>
     <p>"The number keys press the rows, and there are keys for the rest."</p>
     <shortcuts.Sheet commands={named_commands}/>
     <footer><button class="primary" on.click={on.close()}>"Back to the mortar"</button></footer>

@@ -4,7 +4,7 @@ import test_tabs { BrowserTab, css, open_blank_tab, wait }
 import time { Date }
 import ./choice { Choice }
 import ./orders { orders }
-import ./playing { caption, stack }
+import ./playing { caption, link_to, stack }
 import ./solving { route_for }
 
 with test_tabs
@@ -81,6 +81,21 @@ test "a spoiled or stuck order's verdict covers nothing, not even a hint" {
     expect not tab.bounding_box(css(".caption")).overlaps(tab.bounding_box(css(".verdict")))
     expect_a_clear_verdict(tab, width, height)
   }
+}
+
+test "a made order's verdict is on the screen and covers nothing, even under the longest title" {
+  (width, height) = each_window()
+  tab = open_window(width, height)
+  tab.visit(link_to("solid g4 g4 g4 g4 | jar 1x3 b19 b15 b6 b6", title: "W".repeat(40)))
+  for row in [1, 3, 4, 2, 3, 4] { tab.press("{row}") }
+  wait(2s)
+  expect stack(tab, 2).size == 9
+  expect_a_clear_verdict(tab, width, height)
+  tab.click("Copy link")
+  expect_a_clear_verdict(tab, width, height)
+  expect not tab.overflows_horizontally(css("html, .order"))
+  tab.press_in(css(".order button", text: "My orders"), "enter")
+  expect not tab.overflows_horizontally(css(".my-orders, .my-orders li"))
 }
 
 fn expect_clear_numbers(tab: BrowserTab, within: Str = ".stage") {

@@ -1,6 +1,6 @@
 // Playing an order that a player made.
 import json
-import test_tabs { BrowserTab, css, open_blank_tab }
+import test_tabs { BrowserTab, css, open_blank_tab, open_tab }
 import ./playing { caption, press_rows, scores, verdict }
 import ./spelling { drafted }
 
@@ -32,4 +32,12 @@ test "a made order is played, hinted and saved like any other, and paints no fea
 test "a saved order that has no par isn't opened" {
   tab = resume("solid g3 g4 g3 | jar 3x3 g9 g7 b6")
   expect tab.texts(css(".eyebrow")) == ["Order 1 of 18"] and scores(tab) == ["0", "2"]
+}
+
+test "the help tells of making, sending and listing orders" {
+  tab = open_tab("/")
+  tab.click("How to play")
+  for name in ["Make an order", "Copy link", "My orders"] {
+    expect tab.has_text(css(".help"), name)
+  }
 }
