@@ -117,14 +117,36 @@ def a_days_best_outlasts_a_kill(profile, address):
         tab.expect(".order dl", "Presses0Par5Best5")
 
 
-def main():
+def a_made_orders_best_outlasts_a_kill(profile, address):
+    with doomed_tab(profile, address) as tab:
+        tab.click("Make an order")
+        tab.expect(".appraisal", "Par 2")
+
+        # The link has to show even if the browser won't copy it.
+        tab.run("navigator.clipboard.writeText = () => Promise.reject(new DOMException())")
+        tab.run("document.querySelector('.editor footer button').click()")
+        tab.expect(".shown-link span", "Copy it from here.")
+        link = tab.run("document.querySelector('.shown-link input').value")
+        tab.run("document.querySelector('.editor .primary').click()")
+        tab.expect(".eyebrow", "A painter's own order")
+        tab.press_rows(1, 1)
+        tab.expect(".order dl", "Presses2Par2Best2")
+        time.sleep(2)
+
+    with doomed_tab(profile, link) as tab:
+        tab.expect(".eyebrow", "A painter's own order")
+        tab.expect(".order dl", "Presses0Par2Best2")
+        tab.expect("figcaption", "Each order paints a feather. Par gilds it.")
+
+
+def run_checks(*checks):
     site = functools.partial(Site, directory=os.environ["SITE"])
     server = http.server.ThreadingHTTPServer(("127.0.0.1", 0), site)
     threading.Thread(target=server.serve_forever, daemon=True).start()
-    for check in [feathers_outlast_a_kill, a_days_best_outlasts_a_kill]:
+    for check in checks:
         with tempfile.TemporaryDirectory(ignore_cleanup_errors=True) as profile:
             check(profile, f"http://127.0.0.1:{server.server_port}/")
 
 
 if __name__ == "__main__":
-    main()
+    run_checks(feathers_outlast_a_kill, a_days_best_outlasts_a_kill, a_made_orders_best_outlasts_a_kill)
