@@ -1,5 +1,7 @@
+import ./appraisal { order_from }
 import ./orders { orders }
 import ./search { explore }
+import ./spelling { drafted }
 
 type Row = Int where 0 <= it <= 4
 type OrderIndex = Int where 0 <= it < 18
@@ -36,6 +38,17 @@ test "a hint whose search is cut short doesn't say that the order can't be fille
 test "there's a definite hint in every unfilled position of the eighteen orders" {
   set_time_limit(120s)
   order = orders[each(0..orders.size)]
+  for visit in explore(order.mortar()) {
+    advice = advise(Attempt.resumed(order, visit.route))
+    expect advice != some(:unsure)
+    expect (advice is none) == (visit.mortar.outcome() == :filled)
+  }
+}
+
+test "there's a definite hint all through a made order whose heap reaches nine rows" {
+  set_time_limit(120s)
+  draft = drafted("solid g4 g4 g4 g4 | jar 1x3 b19 b15 b6 b6")
+  order = order_from(draft) else panic("it has a par")
   for visit in explore(order.mortar()) {
     advice = advise(Attempt.resumed(order, visit.route))
     expect advice != some(:unsure)

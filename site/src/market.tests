@@ -1,5 +1,7 @@
 import codec
 import sha256
+import ./appraisal { appraise }
+import ./draft { Draft }
 import ./search { search_limit }
 import ./solving { can_fill_within, route_for }
 import ./spelling { spelled }
@@ -12,6 +14,7 @@ fn check_order(date: Date) {
   expect explore(order.mortar()).size < search_limit
   expect route_for(order.mortar()).size == order.par
   expect not can_fill_within(order.mortar(), order.par - 1)
+  expect appraise(Draft.copy_of(order).stones) == :par(order.par)
 }
 
 test "each order of a season can be filled at its par, and in no fewer presses" {

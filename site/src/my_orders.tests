@@ -84,3 +84,86 @@ test "an order that couldn't be listed is listed with the next move that can be 
   tab.click("My orders")
   expect listed(tab) == ["A First Pinch: Par 2"] and card(tab) == "A First Pinch, 1, 2"
 }
+
+// The first has order 1's stones, and the first title is order 1's too. Pressing row 1 gives each
+// jar one blue 3, and then two more, so two such presses fill any of them.
+const made_stones: List<Text> = [pinch, "solid g3 g4 g3 | jar 2x3 b9 b7 b6"]
+const pars = [2, 1, 2]
+const titles: List<Text> = ["A First Pinch", "Other"]
+
+type Which = Int where 0 <= it <= 1
+type Step = link(Which, title: Which) | feather | choose(Which) | remove(Which) | press | reload
+type Steps = List<(Step, Bool)> where it.size <= 8
+
+// In the model, the made orders are 0 and 1, and order 1 is 2.
+const feather = 2
+data Seat { order: Int = feather, title: Text = "A First Pinch", presses: Int = 0 }
+
+test "two tabs that open, play and remove orders agree with a plain model" (steps: Steps) {
+  set_time_limit(240s)
+  tabs = [open_muted(), open_muted()]
+  var seats = [Seat {}, Seat {}], latest = Seat {}
+  var kept = [0, 0, 0], is_filled = [false, false, false], shelf = List<(Int, Text)>()
+  for (step, is_second) in steps {
+    at = if is_second { 1 } else { 0 }
+    tab = tabs[at]
+    var opened: (Int, Text)? = none
+    match step {
+      :link(which, title) => {
+        tab.visit(link_to(made_stones[which], title: titles[title]))
+        opened = (which, copy titles[title])
+      }
+      :feather => {
+        tab.click("Order 1")
+        if seats[at].order != feather { opened = (feather, "A First Pinch") }
+      }
+      :choose(place) => if place < shelf.size {
+        show_list(tab)
+        tab.click(css(".my-orders li:nth-child({place + 1}) .plain"))
+        opened = shelf[place]
+      }
+      :remove(place) => if place < shelf.size {
+        show_list(tab)
+        tab.click(css(".my-orders li:nth-child({place + 1}) .ghost"))
+        tab.press("escape")
+        _ = shelf.remove(place)
+      }
+      :press => if seats[at].presses < 2 {
+        tab.press("1")
+        seats[at].presses += 1
+        kept[seats[at].order] = seats[at].presses
+        if seats[at].presses == 2 { is_filled[seats[at].order] = true }
+        latest = seats[at]
+      }
+      :reload => {
+        tab.reload()
+        seats[at] = Seat { ..latest, presses: kept[latest.order] }
+      }
+    }
+
+    if opened is some((order, title)) {
+      if order != seats[at].order or seats[at].presses == 2 {
+        kept[order] %= 2
+        seats[at].presses = kept[order]
+      }
+
+      seats[at] = Seat { ..seats[at], order, title }
+      latest = seats[at]
+      if order != feather {
+        shelf = [(order, copy title)] + shelf.filter(it => it.0 != order)
+      }
+    }
+
+    for number, seat in seats {
+      (par, best) = (pars[seat.order], if is_filled[seat.order] { ", 2" } else { "" })
+      expect card(tabs[number]) == "{seat.title}, {seat.presses}, {par}{best}"
+      expect tabs[number].count(css(".feather.unfilled"))
+        == if is_filled[feather] { 17 } else { 18 }
+    }
+  }
+
+  show_list(tabs[0])
+  expect listed(tabs[0]) == shelf.map(((order, title)) => {
+    "{title}: Par {pars[order]}{if is_filled[order] { ", Best 2" } else { "" }}"
+  })
+}
