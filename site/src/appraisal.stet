@@ -1,6 +1,7 @@
 // Whether a draft makes an order that can be played.
 import ./draft { Draft, DraftColumn, mortar_of }
-import ./orders { Order }
+import ./orders { Order, orders }
+import ./piles { can_be_filled, is_fewest }
 import ./search { explore, search_limit, shortest_route }
 
 // There's a number key for each of these.
@@ -16,6 +17,20 @@ pub type Appraisal =
   | par(presses: Size)
 
 pub fn appraise(stones: [DraftColumn]) -> Appraisal {
+  claim terminates
+  spec has_jar = any column in stones { column.floor is :jar(_, _) }
+  spec has_fall = any column in stones { column.has_a_fine_lump() }
+  claim (result == :no_jar) == not has_jar
+  claim (result is :falls_through(_)) == (has_jar and has_fall)
+  claim if result is :falls_through(at) {
+    stones[at].has_a_fine_lump() and every left in stones[..at] { not left.has_a_fine_lump() }
+  }
+
+  claim (result == :too_many_ways)
+    == (has_jar and not has_fall and shortest_route(mortar_of(stones)) == :gave_up)
+  claim if result == :unfillable { not can_be_filled(mortar_of(stones)) }
+  claim if result is :par(presses) { is_fewest(mortar_of(stones), presses) }
+
   if not stones.any(column => column.floor is :jar(_, _)) { return :no_jar }
   if stones.find_where(column => column.lumps.any(lump => column.floor.passes(lump))) is some(at) {
     return :falls_through(at)
@@ -30,6 +45,19 @@ pub fn appraise(stones: [DraftColumn]) -> Appraisal {
 
 // It's none unless the draft has a par.
 pub fn order_from(draft: Draft) -> Order? {
+  claim (result is not none) == (appraise(draft.stones) is :par(_))
+  claim if result is some(order) {
+    order.title == draft.name() and order.mortar() == mortar_of(draft.stones)
+  }
+
+  // It can be filled in `par` presses, and nobody can do it in fewer.
+  claim if result is some(order) { is_fewest(order.mortar(), order.par) }
+
+  // Its best is kept by its stones, and is never a feather's.
+  claim if result is some(order) {
+    order.key() == draft.key() and every feather in orders { feather.key() != order.key() }
+  }
+
   :par(par) = appraise(draft.stones) else return none
   Order {
     title: draft.name(),

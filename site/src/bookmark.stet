@@ -1,7 +1,7 @@
 // Where the player left off: the order that was played last, and the presses made in each order.
 import json { Json }
 import ./choice { Choice }
-import ./draft { Draft }
+import ./draft { Draft, keys_follow_stones }
 
 // `presses` are those of `choice`, and every other feather's or day's are set aside. Made orders
 // have fields of their own, because a tab that's still on an older version skips a field that it
@@ -36,6 +36,10 @@ pub fn Bookmark.move_to(edit self, choice: Choice, presses: List<Size>) {
   }
 
   if choice is :made(draft) {
+    prove every other: Draft { other.stones == draft.stones or other.key() != draft.key() } by {
+      keys_follow_stones(other, draft)
+    }
+
     @open_made = draft
     @made_presses[draft.key()] = presses
     @made_presses.retain((_, rows) => not rows.is_empty())

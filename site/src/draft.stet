@@ -34,6 +34,10 @@ fn is_allowed(floor: Floor) -> Bool {
   }
 }
 
+pub spec fn DraftColumn.has_a_fine_lump(self) -> Bool {
+  any lump in @lumps { lump.size <= @floor.mark() }
+}
+
 // The floors and starting stones, which are what a made order is known by.
 pub type Stones = List<DraftColumn> where fewest_columns <= it.size <= most_columns
 pub type Title = Text where it.char_count() <= longest_title
@@ -54,8 +58,26 @@ pub fn Draft.name(self) -> Text {
 }
 
 // What its presses and its best are kept under. No other order has a title that begins like this.
-pub fn Draft.key(self) -> Text { "made:{codec.base64_url(bytes.encode(@stones))}" }
+pub fn Draft.key(self) -> Text {
+  claim result.starts_with("made:")
+
+  "made:{codec.base64_url(bytes.encode(@stones))}"
+}
+
+// Two drafts share their presses and best just when they have the same floors and stones.
+pub proof fn keys_follow_stones(one: Draft, other: Draft) {
+  claim (one.key() == other.key()) == (one.stones == other.stones)
+
+  prove bytes.try_decode<Stones>(bytes.encode(one.stones)) == one.stones
+  prove bytes.try_decode<Stones>(bytes.encode(other.stones)) == other.stones
+}
 
 pub fn mortar_of(stones: [DraftColumn]) -> Mortar {
+  claim result.columns.size == stones.size
+  claim every at, column in stones {
+    result.columns[at].floor == column.floor
+      and (column.has_a_fine_lump() or result.columns[at].stack == column.lumps)
+  }
+
   Mortar { columns: stones.map(column => Column(column.floor, column.lumps)) }
 }

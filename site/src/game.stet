@@ -199,7 +199,10 @@ fn after_change() {
   @aims.retain(it => it.row < height)
 
   save_record()
-  if @saved_shelf.has_failed { @saved_shelf.change(_ => {}) }
+  if @saved_shelf.has_failed {
+    @saved_shelf.change(_ => {})
+  }
+
   (chosen, presses) = (@choice, @attempt.presses)
   @saved_bookmark.change(it => it.move_to(chosen, presses))
 }

@@ -11,6 +11,9 @@ const opening = "order="
 const ending = ".end"
 
 pub fn fragment_for(draft: Draft) -> Text {
+  // It opens exactly the draft that was copied.
+  claim draft_in(result) == draft
+
   "{opening}{codec.base64_url(bytes.encode(draft))}{ending}"
 }
 
@@ -18,4 +21,11 @@ pub fn fragment_for(draft: Draft) -> Text {
 pub fn draft_in(fragment: Str) -> Draft? {
   code = try (try fragment.strip_prefix(opening)).strip_suffix(ending)
   bytes.try_decode<Draft>(try codec.from_base64_exact(code, codec.base64_url_safe))
+}
+
+// A link that's cut short, anywhere, holds no draft at all.
+pub proof fn cut_links_hold_nothing(draft: Draft, cut: Str) {
+  claim if fragment_for(draft).starts_with(cut) and cut != fragment_for(draft) {
+    draft_in(cut) is none
+  }
 }

@@ -30,6 +30,9 @@ pub fn order_for(day: Date, tries: Size = most_tries) -> Order {
   // The order can be filled in `par` presses, and nobody can do it in fewer.
   claim is_fewest(result.mortar(), result.par)
 
+  // Its best is never taken for a made order's.
+  claim not result.key().starts_with("made:")
+
   var chance = random.new(day.day_number())
   par = between(edit chance, 4, 7)
   for _ in 0..tries {
