@@ -1,8 +1,8 @@
 // Hints.
-import ./attempt { Attempt }
+import ./attempt { Attempt, is_played_so_far }
 import ./mortar { Mortar }
 import ./piles { can_be_filled, is_fewest }
-import ./search { search_limit, shortest_route }
+import ./search { is_searchable, search_limit, shortest_route }
 
 // `remaining` counts the press that's advised too. It's `unsure` if a search was cut short.
 pub type Advice = press(row: Size, remaining: Size) | take_back(presses: Size) | unsure
@@ -42,7 +42,13 @@ pub fn advise(attempt: Attempt, limit: Size = search_limit) -> Advice? {
     }
   }
 
+  claim if limit == search_limit and is_searchable(attempt.order.mortar()) {
+    result != some(:unsure)
+  }
+
   mortar = attempt.mortar()
+  prove attempt.presses[..attempt.presses.size] == attempt.presses
+  proof never_gives_up(attempt, attempt.presses.size, mortar)
   match shortest_route(mortar, limit: limit) {
     :route(rows) => {
       row = try rows.first()
@@ -56,7 +62,9 @@ pub fn advise(attempt: Attempt, limit: Size = search_limit) -> Advice? {
   for count in 1..attempt.presses.size + 1 {
     invariant count <= attempt.presses.size or not can_be_filled(attempt.order.mortar())
 
-    match shortest_route(undone(attempt, count), limit: limit) {
+    earlier = undone(attempt, count)
+    proof never_gives_up(attempt, attempt.presses.size - count, earlier)
+    match shortest_route(earlier, limit: limit) {
       :route(_) => return :take_back(count)
       :gave_up => return :unsure
       :no_route => {}
@@ -69,4 +77,19 @@ pub fn advise(attempt: Attempt, limit: Size = search_limit) -> Advice? {
 // The mortar as it was so many presses ago.
 fn undone(attempt: Attempt, count: Size) -> Mortar {
   attempt.order.mortar().after(attempt.presses[..attempt.presses.size - count])
+}
+
+// An order that can be searched to the end from its start can be from any press on.
+proof fn never_gives_up(attempt: Attempt, kept: Size, then: Mortar) {
+  require kept <= attempt.presses.size
+  require attempt.order.mortar().after(attempt.presses[..kept]) returns _
+  require then == attempt.order.mortar().after(attempt.presses[..kept])
+  claim if is_searchable(attempt.order.mortar()) and shortest_route(then) returns found {
+    found != :gave_up
+  }
+
+  if is_searchable(attempt.order.mortar()) {
+    is_played_so_far(attempt, kept)
+    search.later_searches_are_smaller(attempt.order.mortar(), attempt.presses[..kept], then)
+  }
 }

@@ -1,4 +1,6 @@
 // Whether a draft makes an order that can be played.
+import ./advice { advise }
+import ./attempt { Attempt, is_played_so_far }
 import ./draft { Draft, DraftColumn, mortar_of }
 import ./orders { Order, orders }
 import ./piles { can_be_filled, is_fewest }
@@ -28,6 +30,11 @@ pub fn appraise(stones: [DraftColumn]) -> Appraisal {
 
   claim (result == :too_many_ways)
     == (has_jar and not has_fall and shortest_route(mortar_of(stones)) == :gave_up)
+  claim if result == :too_tall {
+    spec start = mortar_of(stones)
+    any visit in explore(start) { not visit.mortar.has_grit() and visit.mortar.height() >= 10 }
+  }
+
   claim if result == :unfillable { not can_be_filled(mortar_of(stones)) }
   claim if result is :par(presses) { is_fewest(mortar_of(stones), presses) }
 
@@ -66,4 +73,22 @@ pub fn order_from(draft: Draft) -> Order? {
     columns: mortar_of(draft.stones).columns,
     made_key: draft.key(),
   }
+}
+
+// However a made order is played, a hint can tell what to do, unless it's filled already.
+pub proof fn hints_can_always_tell(draft: Draft, attempt: Attempt) {
+  require order_from(draft) returns _ and order_from(draft) == attempt.order
+  claim advise(attempt) != some(:unsure)
+  claim advise(attempt) is not none or attempt.mortar().outcome() == :filled
+}
+
+// However a made order is played, it has no tenth row unless a jar is spoiled.
+pub proof fn heaps_stay_low(draft: Draft, attempt: Attempt) {
+  require order_from(draft) returns _ and order_from(draft) == attempt.order
+  require attempt.mortar() returns _
+  claim attempt.mortar().has_grit()
+    or every column in attempt.mortar().columns { column.stack.size <= 9 }
+
+  is_played_so_far(attempt, attempt.presses.size)
+  search.meets_every_play(attempt.order.mortar(), attempt.presses)
 }

@@ -1,6 +1,7 @@
 // One try at an order. It keeps only the presses, so the mortar can't disagree with their count.
 import ./mortar { Mortar }
 import ./orders { Order }
+import ./piles { is_played, piles_after, piles_of }
 
 // `dropped` has the presses that starting over took away, for as long as Undo would bring them
 // back.
@@ -22,6 +23,23 @@ pub spec fn is_legal(start: Mortar, presses: [Size]) -> Bool {
 
 spec fn allows(mortar: Mortar, row: Size) -> Bool {
   mortar.outcome() == :grinding and mortar.can_press(row)
+}
+
+// An attempt never goes on past a filled order, so the search follows it all the way.
+pub proof fn is_played_so_far(attempt: Attempt, count: Size) {
+  require count <= attempt.presses.size
+  require attempt.order.mortar().after(attempt.presses[..count]) returns _
+
+  spec (start, made) = (attempt.order.mortar(), attempt.presses[..count])
+  claim is_played(start, made) and piles_of(start.after(made)) == piles_after(start, made)
+
+  piles.decide_route(start, made)
+  if count > 0 {
+    prove made[..count - 1] == attempt.presses[..count - 1]
+    is_played_so_far(attempt, count - 1)
+    prove allows(start.after(attempt.presses[..count - 1]), attempt.presses[count - 1])
+    piles.agrees_with_the_game(start, attempt.presses[..count - 1])
+  }
 }
 
 pub fn Attempt.new(take order: Order) -> Attempt {

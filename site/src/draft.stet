@@ -79,5 +79,7 @@ pub fn mortar_of(stones: [DraftColumn]) -> Mortar {
       and (column.has_a_fine_lump() or result.columns[at].stack == column.lumps)
   }
 
+  claim (any column in stones { column.has_a_fine_lump() }) or not result.has_grit()
+
   Mortar { columns: stones.map(column => Column(column.floor, column.lumps)) }
 }

@@ -134,7 +134,7 @@ pub spec fn piles_after(start: Mortar, route: [Size]) -> [Pile] {
   pressed_piles(piles_after(start, route[..route.size - 1]), row)
 }
 
-proof fn decide_route(start: Mortar, route: [Size]) {
+pub proof fn decide_route(start: Mortar, route: [Size]) {
   require start.after(route) returns _
   claim piles_of(start.after(route)) == piles_after(start, route)
 
@@ -188,4 +188,20 @@ pub proof fn first_step(start: Mortar, route: List<Size>) {
 proof fn no_shorter(start: Mortar, presses: Int, route: List<Size>) {
   require is_fewest(start, presses) and route.size < presses
   claim not fills(start, route)
+}
+
+// None of the route's presses comes after the order is filled.
+pub spec fn is_played(start: Mortar, route: [Size]) -> Bool {
+  if route.is_empty() { return true }
+  earlier = route[..route.size - 1]
+  is_played(start, earlier) and not is_filled(piles_after(start, earlier))
+}
+
+// Playing on from where some presses led is the same as playing them all from the start.
+pub proof fn plays_on_from(start: Mortar, made: [Size], now: Mortar, rest: [Size]) {
+  require piles_of(now) == piles_after(start, made)
+  claim piles_after(start, made + rest) == piles_after(now, rest)
+  claim if is_played(start, made) and is_played(now, rest) { is_played(start, made + rest) }
+
+  if rest.size > 0 { plays_on_from(start, made, now, rest[..rest.size - 1]) }
 }

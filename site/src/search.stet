@@ -2,7 +2,8 @@
 import ./lump { Lump }
 import ./mortar { Mortar }
 import ./piles {
-  Pile, can_be_filled, fills, is_fewest, is_filled, is_gritty, piles_after, piles_of, pressed_piles,
+  Pile, can_be_filled, fills, is_fewest, is_filled, is_gritty, is_played, piles_after, piles_of,
+  pressed_piles,
 }
 
 part proofs/search
@@ -30,7 +31,14 @@ pub fn explore(start: Mortar, limit: Size = search_limit) -> List<Visit> {
   claim every visit in result { visit.mortar == start.after(visit.route) }
   claim every visit in result { is_reached(start, visit) }
   claim result.first() == Visit { route: [], mortar: start }
-  claim is_nearest_first(result)
+  claim is_nearest_first(result) and are_distinct(result)
+  claim if start.has_grit() {
+    result.size == 1
+  } else {
+    every visit in result { is_in_play(start, visit) }
+  }
+
+  claim start.has_grit() or every visit in result { not visit.mortar.has_grit() }
   claim result.size >= limit or every visit in result { is_followed_up(result, visit) }
 
   var visits: List<Visit> = [Visit { route: [], mortar: start }]
@@ -39,7 +47,8 @@ pub fn explore(start: Mortar, limit: Size = search_limit) -> List<Visit> {
   while next < visits.size < limit {
     decreases limit - next
     invariant every visit in visits { is_reached(start, visit) }
-    invariant is_nearest_first(visits)
+    invariant is_nearest_first(visits) and are_distinct(visits) and are_seen(seen, visits)
+    invariant start.has_grit() or every visit in visits { is_in_play(start, visit) }
     invariant next == visits.size or are_within(visits, visits[next].route.size + 1)
     invariant if start.has_grit() { visits.size == 1 } else { are_visited(start, seen, visits) }
     invariant every done in 0..next { is_followed_up(visits, visits[done]) }
@@ -47,6 +56,7 @@ pub fn explore(start: Mortar, limit: Size = search_limit) -> List<Visit> {
     from = copy visits[next]
     next += 1
     if from.mortar.outcome() == :grinding {
+      proof piles.decide_filling(from.mortar)
       follow_up(start, from, edit visits, edit seen)
     } else {
       proof dead_end(visits, from)
@@ -60,18 +70,23 @@ pub fn explore(start: Mortar, limit: Size = search_limit) -> List<Visit> {
 fn follow_up(start: Mortar, from: Visit, edit visits: List<Visit>, edit seen: Set<Position>) {
   proved require is_reached(start, from) and visits.has(from)
   proved require are_within(visits, from.route.size + 1) and are_visited(start, seen, visits)
+  proved require is_in_play(start, from) and not is_filled(piles_of(from.mortar))
+  proved require are_distinct(visits) and are_seen(seen, visits)
   claim adds_next_steps(start, from, old visits, visits) and are_visited(start, seen, visits)
+  claim are_distinct(visits) and are_seen(seen, visits)
   claim every row: Size { is_tried(visits, from, row) }
 
   rows = from.mortar.pressable_rows()
   for done, row in rows {
     invariant adds_next_steps(start, from, old visits, visits) and are_visited(start, seen, visits)
+    invariant are_distinct(visits) and are_seen(seen, visits)
     invariant every at in 0..done { is_tried(visits, from, rows[at]) }
 
     mortar = from.mortar.pressed(row)
     proof piles.decide_press(from.mortar, row)
     proof piles.decide_grit(mortar)
     if mortar.has_grit() { continue }
+    proof is_new_if_unseen(seen, visits, mortar)
     is_new = seen.add(position(mortar))
     proof position_decides_piles(start, mortar)
     if is_new {

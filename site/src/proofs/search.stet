@@ -87,7 +87,9 @@ spec fn are_within(visits: [Visit], presses: Int) -> Bool {
 
 spec fn adds_next_steps(start: Mortar, from: Visit, before: [Visit], after: [Visit]) -> Bool {
   before.is_prefix_of(after) and every at in before.size..after.size {
-    after[at].route.size == from.route.size + 1 and is_reached(start, after[at])
+    after[at].route.size == from.route.size + 1
+      and is_reached(start, after[at])
+      and is_in_play(start, after[at])
   }
 }
 
@@ -102,5 +104,83 @@ proof fn dead_end(visits: [Visit], from: Visit) {
     prove every row: Size { is_tried(visits, from, row) } by {
       if not from.mortar.can_press(row) { piles.idle_press(from.mortar, row) }
     }
+  }
+}
+
+// A player could get to this visit, and would have no grit there.
+spec fn is_in_play(start: Mortar, visit: Visit) -> Bool {
+  is_played(start, visit.route) and not is_gritty(piles_of(visit.mortar))
+}
+
+spec fn piles_in(visit: Visit) -> [Pile] { piles_of(visit.mortar) }
+
+spec fn are_distinct(visits: [Visit]) -> Bool { visits.all_distinct(piles_in) }
+
+spec fn is_key_of(key: Position, state: [Pile]) -> Bool {
+  key.size == state.size
+    and every at, pile in state { key[at].0 == pile.stack and key[at].1 == pile.shortfall }
+}
+
+spec fn are_seen(seen: Set<Position>, visits: [Visit]) -> Bool {
+  every visit in visits {
+    any key in seen { is_key_of(key, piles_of(visit.mortar)) }
+  }
+}
+
+proof fn is_new_if_unseen(seen: Set<Position>, visits: [Visit], mortar: Mortar) {
+  require are_seen(seen, visits)
+  claim if position(mortar) returns new and not seen.has(new) {
+    every visit in visits { piles_in(visit) != piles_of(mortar) }
+  }
+
+  if position(mortar) returns new {
+    prove every key in seen {
+      if is_key_of(key, piles_of(mortar)) { key == new }
+    }
+  }
+}
+
+// Once every visit is followed up, whatever a player can get to without grit is among them.
+proof fn covers_every_play(start: Mortar, visits: [Visit], route: [Size]) {
+  require reaches(visits, piles_of(start), 0) and is_played(start, route)
+  require every visit in visits { is_followed_up(visits, visit) }
+  claim is_gritty(piles_after(start, route))
+    or reaches(visits, piles_after(start, route), route.size)
+
+  if route.last() is some(row) {
+    covers_every_play(start, visits, route[..route.size - 1])
+    piles.grit_stays(piles_after(start, route[..route.size - 1]), row)
+  }
+}
+
+// A search from here runs to its end.
+pub spec fn is_searchable(start: Mortar) -> Bool {
+  explore(start) returns _ and explore(start).size < search_limit
+}
+
+// Such a search has met any position that a player can get to
+// without grit.
+pub proof fn meets_every_play(start: Mortar, made: [Size]) {
+  require is_searchable(start) and is_played(start, made)
+  claim is_gritty(piles_after(start, made))
+    or any visit in explore(start) { piles_of(visit.mortar) == piles_after(start, made) }
+
+  covers_every_play(start, explore(start), made)
+}
+
+// So a search from later in the play, which meets none twice, has no more to meet.
+pub proof fn later_searches_are_smaller(start: Mortar, made: [Size], now: Mortar) {
+  require is_searchable(start)
+  require is_played(start, made) and piles_of(now) == piles_after(start, made)
+  claim if explore(now) returns later { later.size < search_limit }
+
+  if explore(now) returns later and not now.has_grit() {
+    spec met = explore(start).map(piles_in)
+    prove every visit in later { met.has(piles_in(visit)) } by {
+      piles.plays_on_from(start, made, now, visit.route)
+      meets_every_play(start, made + visit.route)
+    }
+
+    pigeonhole(later, piles_in, met)
   }
 }
