@@ -47,7 +47,6 @@ pub fn advise(attempt: Attempt, limit: Size = search_limit) -> Advice? {
   }
 
   mortar = attempt.mortar()
-  prove attempt.presses[..attempt.presses.size] == attempt.presses
   proof never_gives_up(attempt, attempt.presses.size, mortar)
   match shortest_route(mortar, limit: limit) {
     :route(rows) => {

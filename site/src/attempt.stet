@@ -35,9 +35,7 @@ pub proof fn is_played_so_far(attempt: Attempt, count: Size) {
 
   piles.decide_route(start, made)
   if count > 0 {
-    prove made[..count - 1] == attempt.presses[..count - 1]
     is_played_so_far(attempt, count - 1)
-    prove allows(start.after(attempt.presses[..count - 1]), attempt.presses[count - 1])
     piles.agrees_with_the_game(start, attempt.presses[..count - 1])
   }
 }

@@ -8,7 +8,8 @@ import ./piles {
 
 part proofs/search
 
-// No order has this many positions, which the tests check, so a search is never cut short.
+// No order has this many positions, so a search is never cut short. The tests check the eighteen
+// and the days, and a draft that has this many is refused.
 pub const search_limit = 3000
 
 // A position, and the presses that lead to it.
@@ -51,6 +52,8 @@ pub fn explore(start: Mortar, limit: Size = search_limit) -> List<Visit> {
     invariant start.has_grit() or every visit in visits { is_in_play(start, visit) }
     invariant next == visits.size or are_within(visits, visits[next].route.size + 1)
     invariant if start.has_grit() { visits.size == 1 } else { are_visited(start, seen, visits) }
+
+    // This is why nothing is left to try once `next` reaches the end.
     invariant every done in 0..next { is_followed_up(visits, visits[done]) }
 
     from = copy visits[next]

@@ -99,7 +99,6 @@ proof fn dead_end(visits: [Visit], from: Visit) {
   require visits.has(from)
   claim is_followed_up(visits, from)
 
-  piles.decide_grit(from.mortar)
   if from.mortar.outcome() != :filled {
     prove every row: Size { is_tried(visits, from, row) } by {
       if not from.mortar.can_press(row) { piles.idle_press(from.mortar, row) }
@@ -147,10 +146,7 @@ proof fn covers_every_play(start: Mortar, visits: [Visit], route: [Size]) {
   claim is_gritty(piles_after(start, route))
     or reaches(visits, piles_after(start, route), route.size)
 
-  if route.last() is some(row) {
-    covers_every_play(start, visits, route[..route.size - 1])
-    piles.grit_stays(piles_after(start, route[..route.size - 1]), row)
-  }
+  if route.last() is some(row) { covers_every_play(start, visits, route[..route.size - 1]) }
 }
 
 // A search from here runs to its end.
