@@ -130,6 +130,19 @@ test "the editor works by keyboard, and the game's keys do nothing behind it" {
   expect card(tab) == "A First Pinch, 2, 2"
 }
 
+test "a draft can be changed while storage is full, and is saved with the next change" {
+  tab = open_muted()
+  tab.set_storage_full(true)
+  tab.click("Make an order")
+  set_field(tab, 2, "Jar wants", "5")
+  expect appraisal(tab) == "Par 3"
+  tab.set_storage_full(false)
+  tab.type("Size in row 3", "5")
+  tab.reload()
+  tab.click("Make an order")
+  expect sketched(tab) == "solid g3 g4 g3 | jar 5x3 b9 b7 b5"
+}
+
 test "two tabs share the draft, even when one removes the column that the other has chosen" {
   (first, second) = (edit_copy_of(6), edit_copy_of(1))
   first.click("Column 3")

@@ -34,6 +34,11 @@ pub var attempt = saved_attempt(@choice, @choice.order())
 pub live mortar = @attempt.mortar()
 pub live outcome = @mortar.outcome()
 
+// The card's link is made from the choice, so that has to be the very order that's being played.
+tested claim if @choice is :made(draft) {
+  @attempt.order.title == draft.name() and @attempt.order.key() == draft.key()
+}
+
 // The player's own date, as of the last move.
 var today = local_date()
 pub live next_day = @choice.next_day(@today)

@@ -86,7 +86,9 @@ test "a link to the open order gives it a new title, and starts it afresh only i
   tab = open_tab(link_to(stones, title: " \u{3000}"))
   expect card(tab) == "Untitled, 0, 5"
   press_rows(tab, [1, 3])
+  tab.click("Start over")
   tab.visit(link_to(stones, title: "Again"))
+  tab.click("Undo")
   expect card(tab) == "Again, 2, 5"
   tab.reload()
   expect card(tab) == "Again, 2, 5"
