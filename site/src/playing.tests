@@ -1,4 +1,6 @@
 // Helpers for the page tests.
+import bytes
+import codec
 import test_tabs { BrowserTab, css, wait }
 import ./link
 import ./spelling { drafted }
@@ -35,4 +37,16 @@ pub fn caption(tab: BrowserTab) -> Text { tab.texts(css(".caption")).join("") }
 
 pub fn link_to(columns: Str, title: Str = "") -> Text {
   "/#{link.fragment_for(drafted(columns, title: title))}"
+}
+
+// The link that earlier versions made.
+pub fn long_link_to(columns: Str, title: Str = "") -> Text {
+  "/#order={codec.base64_url(bytes.encode(drafted(columns, title: title)))}.end"
+}
+
+// Whether what follows a link's "#" suits a text message.
+pub fn is_short(fragment: Str) -> Bool {
+  fragment.size <= 100
+    and fragment.bytes.all(c => c is 'A'..='Z' | 'a'..='z' | '0'..='9' | '-' | '_' | '.' | '=')
+    and fragment.bytes.last() is some('A'..='Z' | 'a'..='z' | '0'..='9')
 }

@@ -42,14 +42,16 @@ action refuse_link() {
 
 // The link shows for as long as it's the draft's. It takes a line of its own in a row that wraps.
 pub view CopyLink(draft: Draft, is_disabled: Bool = false) {
-  live address = "{window.origin}/#{link.fragment_for(draft)}"
-  var shown: Text? = none
+  // The link is only made when it's asked for, so typing a title stays quick.
+  var copied: Draft? = none
+  var address = ""
   var news = ""
 
   action copy_link() {
     restart if running
 
-    @shown = @address
+    @copied = draft
+    @address = "{window.origin}/#{link.fragment_for(draft)}"
     @news = ""
     @news = if await Clipboard.write(@address) { "Copied." } else { "Copy it from here." }
   }
@@ -57,7 +59,7 @@ pub view CopyLink(draft: Draft, is_disabled: Bool = false) {
   <button disabled={is_disabled} on.click={copy_link()}>
     <Icon name={icons.link}/>"Copy link"
   </button>
-  if @shown == @address {
+  if @copied == draft {
     <div class="shown-link">
       <input readonly aria-label="Link" value={@address} on.focus={select_all(event.handle)}/>
       <span role="status">{@news}</span>

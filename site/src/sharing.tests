@@ -1,6 +1,6 @@
 import test_tabs { BrowserTab, css, open_blank_tab, open_tab }
 import ./editing { appraisal, copied_address, open_muted, set_field }
-import ./playing { card, link_to, press_rows, verdict }
+import ./playing { card, link_to, long_link_to, press_rows, verdict }
 
 with test_tabs
 
@@ -38,7 +38,7 @@ test "a link that's copied in the editor opens that order in another browser" {
 
 test "a reload stays on the latest order, and so does a link that's cut short" {
   set_time_limit(120s)
-  link = link_to(stones, title: zurich)
+  link = each(link_to(stones, title: zurich), long_link_to(stones, title: zurich))
   tab = open_tab(link)
   press_rows(tab, [1, 3])
   tab.click("Order 3")
@@ -64,18 +64,25 @@ fn stored(tab: BrowserTab) -> List<(Text, Text?)> {
 }
 
 test "a link that's unreadable, or that the editor wouldn't allow, changes nothing" {
+  set_time_limit(120s)
   first = open_tab(link_to(stones, title: "Kept"))
   first.press("1")
   before = stored(first)
-  for link in [
-    "/#order=%FF%.end",
-    "/#order=AAAA.end",
-    link_to("solid g3 g4 g3 | pail 3 b9 b7 b6"),
-    link_to("solid g3 g4 g3 | jar 3x3 b9 b3 b6"),
-    link_to("solid g2 g3 g4 g5 | solid g19 g18 g17 g16 | jar 5x2 b19 b18 b17 b16"),
-    link_to("solid g4 g4 g4 g4 | jar 1x3 b19 b16 b6 b6"),
-    link_to("solid g3 g4 g3 | jar 3x3 g9 g7 b6"),
-  ] {
+  refused = [
+    "solid g3 g4 g3 | pail 3 b9 b7 b6",
+    "solid g3 g4 g3 | jar 3x3 b9 b3 b6",
+    "solid g2 g3 g4 g5 | solid g19 g18 g17 g16 | jar 5x2 b19 b18 b17 b16",
+    "solid g4 g4 g4 g4 | jar 1x3 b19 b16 b6 b6",
+    "solid g3 g4 g3 | jar 3x3 g9 g7 b6",
+  ]
+
+  links: List<Text> = if each(true, false) {
+    ["/#%FF%.2", "/#AAAA.2", "/#.2"] + refused.map(columns => link_to(columns))
+  } else {
+    ["/#order=%FF%.end", "/#order=AAAA.end"] + refused.map(columns => long_link_to(columns))
+  }
+
+  for link in links {
     tab = open_tab(link)
     expect tab.is_visible(refusal) and card(tab) == "Kept, 1, 5" and stored(tab) == before
     tab.close()
