@@ -4,7 +4,7 @@ import test_tabs { BrowserTab, css, open_blank_tab, wait }
 import time { Date }
 import ./choice { Choice }
 import ./orders { orders }
-import ./playing { caption, link_to, stack }
+import ./playing { caption, card, link_to, stack }
 import ./solving { route_for }
 
 with test_tabs
@@ -96,6 +96,26 @@ test "a made order's verdict is on the screen and covers nothing, even under the
   expect not tab.overflows_horizontally(css("html, .order"))
   tab.press_in(css(".order button", text: "My orders"), "enter")
   expect not tab.overflows_horizontally(css(".my-orders, .my-orders li"))
+}
+
+test "the titles in My orders line up on the left, and each entry says that it opens" {
+  (width, height) = each_window()
+  tab = open_window(width, height)
+  for order in [1, 2, 18] {
+    for label in ["Order {order}", "Make an order", "Copy the open order", "Play it"] {
+      tab.click(label)
+    }
+  }
+
+  tab.click("My orders")
+  wait(1s)
+  left = tab.bounding_box(css(".my-orders ul")).x
+  titles = tab.bounding_boxes(css(".my-orders bdi"))
+  expect titles.size == 3 and titles.all(title => title.x == titles[0].x)
+  expect left < titles[0].x < left + 16.0
+  expect tab.texts(css(".my-orders button .open")) == ["Open", "Open", "Open"]
+  tab.click(css(".my-orders strong", text: "What Is Left"))
+  expect card(tab) == "What Is Left, 0, 3" and not tab.is_visible(css(".my-orders"))
 }
 
 fn expect_clear_numbers(tab: BrowserTab, within: Str = ".stage") {

@@ -25,12 +25,13 @@ view Entry(listing: Listing) {
   draft = listing.draft
 
   <li>
-    <button class="plain" on.click={if game.open_made(draft) { panel.close() }}>
+    <button class="entry" on.click={if game.open_made(draft) { panel.close() }}>
       <strong><bdi>{draft.name()}</bdi></strong>
       <small>
         "Par {listing.par}"
         if game.record.best(draft.key()) is some(best) { ", Best {best}" }
       </small>
+      <span class="open">"Open"<Icon name={icons.chevron_right}/></span>
     </button>
     <button
       class="ghost"

@@ -119,7 +119,7 @@ test "two tabs that open, play and remove orders agree with a plain model" (step
       }
       :choose(place) => if place < shelf.size {
         show_list(tab)
-        tab.click(css(".my-orders li:nth-child({place + 1}) .plain"))
+        tab.click(css(".my-orders li:nth-child({place + 1}) .entry"))
         opened = shelf[place]
       }
       :remove(place) => if place < shelf.size {
