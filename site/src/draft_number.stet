@@ -23,25 +23,45 @@ const stack_count = 1 + lump_count * (1 + lump_count * (1 + lump_count * (1 + lu
 const column_count = floor_count * stack_count
 
 pub fn number_for(draft: Draft) -> Nat {
+  claim draft_in(result) == draft
+
   digits: List<Size> = draft.stones.map(column_digit)
+  prove every digit in digits { floor_count <= digit < column_count }
+  prove every at, column in draft.stones { identical(column_in(digits[at]), column) }
+  prove columns_in(digits).size == draft.stones.size
+  prove every at, column in draft.stones { identical(columns_in(digits)[at], column) }
+  prove identical(columns_in(digits), draft.stones)
   with_list(title_number.number_for(draft.title), digits, column_count, most_columns)
 }
 
 pub fn draft_in(number: Nat) -> Draft? {
   (digits, rest) = split_list(number, column_count, most_columns)
-  var columns = List<DraftColumn>()
-  for digit in digits { columns.push(try column_in(digit)) }
-  Draft { title: try title_number.title_in(rest), stones: try Stones.of(columns) }
+
+  // The first few digits are floors with no lump on them.
+  if digits.any(digit => digit < floor_count) { return none }
+  Draft { title: try title_number.title_in(rest), stones: try Stones.of(columns_in(digits)) }
 }
 
 fn column_digit(column: DraftColumn) -> Size {
+  claim floor_count <= result < column_count and identical(column_in(result), column)
+
   floor_digit(column.floor) + floor_count * stack_digit(column.lumps)
 }
 
-fn column_in(digit: Size) -> DraftColumn? {
-  lumps = stack_in(digit / floor_count)
-  if lumps.is_empty() { return none }
-  DraftColumn { floor: floor_in(digit % floor_count), lumps }
+fn columns_in(digits: [Size]) -> List<DraftColumn> {
+  require digits.all(digit => floor_count <= digit < column_count)
+  claim never panics except ["deep recursion"]
+  claim result.size == digits.size
+    and every at, digit in digits { identical(result[at], column_in(digit)) }
+
+  digits.map(column_in)
+}
+
+fn column_in(digit: Size) -> DraftColumn {
+  require floor_count <= digit < column_count
+  claim never panics except ["deep recursion"]
+
+  DraftColumn { floor: floor_in(digit % floor_count), lumps: stack_in(digit / floor_count) }
 }
 
 table floor_digit(floor: Floor) -> FloorDigit {
@@ -58,13 +78,30 @@ table floor_in(digit: FloorDigit) -> Floor {
 
 // Lumps count from 1, so that a stack's digit tells how many it has.
 fn stack_digit(lumps: [Lump]) -> Size {
+  require lumps.size <= 4 and lumps.all(lump => 2 * lump.size <= lump_count)
+  claim identical(stack_in(result), lumps)
+  claim stacks_below(lumps.size) <= result < stacks_below(lumps.size + 1)
+
   lump = lumps.first() else return 0
   2 * lump.size - (if lump.color == :blue { 1 } else { 0 }) + lump_count * stack_digit(lumps[1..])
 }
 
 fn stack_in(digit: Size) -> List<Lump> {
+  require digit < stack_count
+  claim never panics except ["deep recursion"]
+  claim terminates
+  claim every lump in result { 2 * lump.size <= lump_count }
+  claim stacks_below(result.size) <= digit < stacks_below(result.size + 1)
+
   if digit == 0 { return [] }
   kind = (digit - 1) % lump_count
   lump = Lump { size: kind / 2 + 1, color: if kind % 2 == 0 { :blue } else { :gray } }
   [lump] + stack_in((digit - 1) / lump_count)
+}
+
+// How many stacks have fewer lumps than this.
+spec fn stacks_below(height: Int) -> Int {
+  claim result >= height and (result >= stack_count) == (height > 4)
+
+  if height <= 0 { 0 } else { 1 + lump_count * stacks_below(height - 1) }
 }

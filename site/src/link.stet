@@ -18,7 +18,19 @@ pub fn fragment_for(draft: Draft) -> Text {
   // It opens exactly the draft that was copied.
   claim draft_in(result) == draft
 
-  "{codec.base64_url(draft_number.number_for(draft).bytes())}{ending}"
+  // A chat app takes in all of it.
+  claim result.ends_with(".2")
+  claim every c in result.bytes[..result.size - 2] {
+    c is 'A'..='Z' | 'a'..='z' | '0'..='9' | '-' | '_'
+  }
+
+  number = draft_number.number_for(draft)
+  packed = number.bytes()
+  proof number.equals_by_value(Nat.from_bytes(packed))
+  code = codec.base64_url(packed)
+  prove bytes_in(code) == packed
+  prove "{code}{ending}".strip_suffix(ending) == code
+  "{code}{ending}"
 }
 
 // The draft is within the editor's limits, but it may have no par.

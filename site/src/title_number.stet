@@ -16,14 +16,25 @@ const scales = 22
 type Scale = Int where 0 <= it < scales
 type Code = Int where 0 <= it <= last_code
 
-data Alphabet { scale: Scale, pages: List<Size> } where pages.size <= most_characters
+data Alphabet { scale: Scale, pages: List<Size> }
+  where pages.size <= most_characters and pages.all(page => page <= last_code)
 
 fn page_size(scale: Scale) -> Radix { 1 << scale }
 fn page_count(scale: Scale) -> Radix { last_code / page_size(scale) + 1 }
 
+spec fn Alphabet.has(self, code: Int) -> Bool {
+  code < ascii_size or @pages.has(code / page_size(@scale))
+}
+
 fn Alphabet.of(codes: [Code], scale: Scale) -> Alphabet {
+  require codes.size <= most_characters
+  claim result.scale == scale and every code in codes { result.has(code) }
+
   var pages = List<Size>()
-  for code in codes {
+  for at, code in codes {
+    invariant pages.size <= at and every page in pages { page < page_count(scale) }
+    invariant every done in codes[..at] { done < ascii_size or pages.has(done / page_size(scale)) }
+
     page = code / page_size(scale)
     if code >= ascii_size and not pages.has(page) { pages.push(page) }
   }
@@ -34,6 +45,8 @@ fn Alphabet.of(codes: [Code], scale: Scale) -> Alphabet {
 fn Alphabet.size(self) -> Radix { ascii_size + @pages.size * page_size(@scale) }
 
 fn Alphabet.digit_for(self, code: Code) -> Size {
+  claim result < @size() and @code_for(result) == code
+
   if code < ascii_size { return code }
   size = page_size(@scale)
   at = @pages.find(code / size) else panic("the alphabet has every page of its title")
@@ -41,17 +54,31 @@ fn Alphabet.digit_for(self, code: Code) -> Size {
 }
 
 fn Alphabet.code_for(self, digit: Size) -> Size {
+  require digit < @size()
+  claim never panics
+
   if digit < ascii_size { return digit }
   size = page_size(@scale)
   @pages[(digit - ascii_size) / size] * size + (digit - ascii_size) % size
 }
 
+fn Alphabet.codes_for(self, digits: [Size]) -> List<Size> {
+  require digits.all(digit => digit < @size())
+  claim never panics
+  claim result.size == digits.size and every at, digit in digits { result[at] == @code_for(digit) }
+
+  digits.map(digit => @code_for(digit))
+}
+
 // It's the least of the numbers that the scales give.
 pub fn number_for(title: Title) -> Nat {
-  codes: List<Code> = title.char_list().map(char => Int(u32(char)))
-  var least = number_at(codes, 0)
+  claim title_in(result) == title
+
+  var least = number_at(title, 0)
   for scale in 1..scales {
-    number = number_at(codes, scale)
+    invariant title_in(least) == title
+
+    number = number_at(title, scale)
     if number.compare(least) < 0 { least = number }
   }
 
@@ -59,11 +86,26 @@ pub fn number_for(title: Title) -> Nat {
 }
 
 // The number begins with a 1, which shows a reader that no digits were lost or added.
-fn number_at(codes: [Code], scale: Scale) -> Nat {
+fn number_at(title: Title, scale: Scale) -> Nat {
+  claim title_in(result) == title
+
+  codes: List<Code> = title.char_list().map(char => Int(u32(char)))
+  proof utf8_chars_size(title)
   alphabet = Alphabet.of(codes, scale)
   digits = codes.map(code => alphabet.digit_for(code))
   spelled = with_list(Nat.from_u64(1), digits, alphabet.size(), most_characters)
-  with_digit(with_list(spelled, alphabet.pages, page_count(scale), most_characters), scale, scales)
+  listed = with_list(spelled, alphabet.pages, page_count(scale), most_characters)
+  prove Alphabet { scale, pages: split_list(listed, page_count(scale), most_characters).0 }
+    == alphabet
+  prove every at, code in codes {
+    digits[at] < alphabet.size() and alphabet.code_for(digits[at]) == code
+  }
+
+  prove alphabet.codes_for(digits) == codes
+  prove codes == utf8_chars(title)
+  prove text_of(codes) is not none
+  proof utf8_back(text_of(codes) else "", title)
+  with_digit(listed, scale, scales)
 }
 
 pub fn title_in(number: Nat) -> Title? {
@@ -71,9 +113,23 @@ pub fn title_in(number: Nat) -> Title? {
   (pages, after_pages) = split_list(after_scale, page_count(scale), most_characters)
   alphabet = Alphabet { scale, pages }
   (digits, rest) = split_list(after_pages, alphabet.size(), most_characters)
-  if rest != Nat.from_u64(1) { return none }
+  if rest.to_u64() != 1 { return none }
+  Title.of(try text_of(alphabet.codes_for(digits)))
+}
+
+// It's none if a code isn't a character's.
+fn text_of(codes: [Size]) -> Text? {
+  claim if result is some(text) { utf8_chars(text) == codes }
+  claim (result is not none)
+    == every code in codes { code <= last_code and not 0xd800 <= code <= 0xdfff }
 
   var chars = List<Char>()
-  for digit in digits { chars.push(try Char.of(u32(alphabet.code_for(digit)))) }
-  Title.of(Text.from_chars(chars))
+  for at, code in codes {
+    invariant chars.map(char => Int(u32(char))) == codes[..at]
+    invariant every done in codes[..at] { done <= last_code and not 0xd800 <= done <= 0xdfff }
+
+    chars.push(try Char.of(try u32.of(code)))
+  }
+
+  Text.from_chars(chars)
 }

@@ -6,8 +6,7 @@ test "a title comes back exactly" (title: Title) { expect title_in(number_for(ti
 
 test "the edges of ASCII and of Unicode come back at every scale" {
   title = "\u{0}\u{7f}\u{80}\u{d7ff}\u{e000}\u{ffff}\u{10000}\u{10ffff}\u{0}"
-  codes: List<Code> = title.char_list().map(char => Int(u32(char)))
-  expect title_in(number_at(codes, each(0..22))) == title
+  expect title_in(number_at(title, each(0..22))) == title
 }
 
 // With pages of one character, the digit 128 stands for that character.
