@@ -24,6 +24,7 @@ const column_count = floor_count * stack_count
 
 pub fn number_for(draft: Draft) -> Nat {
   claim draft_in(result) == draft
+  claim result.value() < if title_number.always_fits(draft.title) { 1 << 584 } else { 1 << 992 }
 
   digits: List<Size> = draft.stones.map(column_digit)
   prove every digit in digits { floor_count <= digit < column_count }
@@ -31,6 +32,8 @@ pub fn number_for(draft: Draft) -> Nat {
   prove columns_in(digits).size == draft.stones.size
   prove every at, column in draft.stones { identical(columns_in(digits)[at], column) }
   prove identical(columns_in(digits), draft.stones)
+  proof power_grows_with_exponent(column_count, digits.size, most_columns)
+  prove column_count.power(digits.size) * 6 <= 1 << 131
   with_list(title_number.number_for(draft.title), digits, column_count, most_columns)
 }
 

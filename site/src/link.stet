@@ -5,6 +5,7 @@ import bytes
 import codec
 import ./draft { Draft }
 import ./draft_number
+import ./title_number
 
 // Base64 has no dot, so no link that's cut short ends like either form. Neither ends in its dot,
 // since messages often leave a last dot out of a link.
@@ -18,6 +19,9 @@ pub fn fragment_for(draft: Draft) -> Text {
   // It opens exactly the draft that was copied.
   claim draft_in(result) == draft
 
+  // No form could hold every title in 100 characters. One that doesn't fit is still kept whole.
+  claim result.size <= if title_number.always_fits(draft.title) { 100 } else { 168 }
+
   // A chat app takes in all of it.
   claim result.ends_with(".2")
   claim every c in result.bytes[..result.size - 2] {
@@ -27,6 +31,14 @@ pub fn fragment_for(draft: Draft) -> Text {
   number = draft_number.number_for(draft)
   packed = number.bytes()
   proof number.equals_by_value(Nat.from_bytes(packed))
+  proof big.bit_size_at_most(
+    number.value(),
+    if title_number.always_fits(draft.title) { 584 } else { 992 },
+  )
+  prove packed.size <= if title_number.always_fits(draft.title) { 73 } else { 124 } by {
+    if packed.size > 0 { big.bit_size_from_first_byte(packed) }
+  }
+
   code = codec.base64_url(packed)
   prove bytes_in(code) == packed
   prove "{code}{ending}".strip_suffix(ending) == code

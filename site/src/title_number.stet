@@ -7,6 +7,8 @@ import big { Nat }
 import ./draft { Title }
 import ./numeral { Radix, split_digit, split_list, with_digit, with_list }
 
+part proofs/title_number
+
 const ascii_size = 128
 const last_code = 0x10_ffff
 const most_characters = 40
@@ -29,11 +31,17 @@ spec fn Alphabet.has(self, code: Int) -> Bool {
 fn Alphabet.of(codes: [Code], scale: Scale) -> Alphabet {
   require codes.size <= most_characters
   claim result.scale == scale and every code in codes { result.has(code) }
+  claim result.pages.all_distinct(page => page) and every page in result.pages {
+    any code in codes { code >= ascii_size and code / page_size(scale) == page }
+  }
 
   var pages = List<Size>()
   for at, code in codes {
     invariant pages.size <= at and every page in pages { page < page_count(scale) }
     invariant every done in codes[..at] { done < ascii_size or pages.has(done / page_size(scale)) }
+    invariant pages.all_distinct(page => page) and every page in pages {
+      any done in codes[..at] { done >= ascii_size and done / page_size(scale) == page }
+    }
 
     page = code / page_size(scale)
     if code >= ascii_size and not pages.has(page) { pages.push(page) }
@@ -70,24 +78,48 @@ fn Alphabet.codes_for(self, digits: [Size]) -> List<Size> {
   digits.map(digit => @code_for(digit))
 }
 
+// Each character is ASCII, or on one of `count` pages of `size` characters.
+pub spec fn keeps_to_pages(title: Str, count: Int, size: Int) -> Bool {
+  require size > 0
+
+  any pages: List<Size> {
+    pages.size <= count and every code in utf8_chars(title) {
+      code < 128 or any page in pages { code / size == page }
+    }
+  }
+}
+
+// The titles whose links are short, whatever the stones.
+pub spec fn always_fits(title: Str) -> Bool {
+  title.char_count() <= 20 or keeps_to_pages(title, 7, 1) or keeps_to_pages(title, 4, 128)
+}
+
 // It's the least of the numbers that the scales give.
 pub fn number_for(title: Title) -> Nat {
   claim title_in(result) == title
+  claim result.value() < if always_fits(title) { 1 << 453 } else { 1 << 857 }
 
   var least = number_at(title, 0)
   for scale in 1..scales {
     invariant title_in(least) == title
+    invariant keeps_promises(least, title, 0)
+    invariant scale <= 7 or keeps_promises(least, title, 7)
+    invariant scale <= 21 or keeps_promises(least, title, 21)
 
     number = number_at(title, scale)
     if number.compare(least) < 0 { least = number }
   }
 
+  prove keeps_promises(least, title, 0)
+    and keeps_promises(least, title, 7)
+    and keeps_promises(least, title, 21)
   least
 }
 
 // The number begins with a 1, which shows a reader that no digits were lost or added.
 fn number_at(title: Title, scale: Scale) -> Nat {
   claim title_in(result) == title
+  claim keeps_promises(result, title, scale)
 
   codes: List<Code> = title.char_list().map(char => Int(u32(char)))
   proof utf8_chars_size(title)
@@ -105,7 +137,9 @@ fn number_at(title: Title, scale: Scale) -> Nat {
   prove codes == utf8_chars(title)
   prove text_of(codes) is not none
   proof utf8_back(text_of(codes) else "", title)
-  with_digit(listed, scale, scales)
+  number = with_digit(listed, scale, scales)
+  proof room_suffices(title, codes, alphabet, spelled, listed, number)
+  number
 }
 
 pub fn title_in(number: Nat) -> Title? {
