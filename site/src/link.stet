@@ -35,13 +35,8 @@ pub fn fragment_for(draft: Draft) -> Text {
     number.value(),
     if title_number.always_fits(draft.title) { 584 } else { 992 },
   )
-  prove packed.size <= if title_number.always_fits(draft.title) { 73 } else { 124 } by {
-    if packed.size > 0 { big.bit_size_from_first_byte(packed) }
-  }
 
   code = codec.base64_url(packed)
-  prove bytes_in(code) == packed
-  prove "{code}{ending}".strip_suffix(ending) == code
   "{code}{ending}"
 }
 

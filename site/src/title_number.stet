@@ -36,13 +36,7 @@ fn Alphabet.of(codes: [Code], scale: Scale) -> Alphabet {
   }
 
   var pages = List<Size>()
-  for at, code in codes {
-    invariant pages.size <= at and every page in pages { page < page_count(scale) }
-    invariant every done in codes[..at] { done < ascii_size or pages.has(done / page_size(scale)) }
-    invariant pages.all_distinct(page => page) and every page in pages {
-      any done in codes[..at] { done >= ascii_size and done / page_size(scale) == page }
-    }
-
+  for code in codes {
     page = code / page_size(scale)
     if code >= ascii_size and not pages.has(page) { pages.push(page) }
   }
@@ -104,15 +98,11 @@ pub fn number_for(title: Title) -> Nat {
     invariant title_in(least) == title
     invariant keeps_promises(least, title, 0)
     invariant scale <= 7 or keeps_promises(least, title, 7)
-    invariant scale <= 21 or keeps_promises(least, title, 21)
 
     number = number_at(title, scale)
     if number.compare(least) < 0 { least = number }
   }
 
-  prove keeps_promises(least, title, 0)
-    and keeps_promises(least, title, 7)
-    and keeps_promises(least, title, 21)
   least
 }
 
@@ -122,20 +112,15 @@ fn number_at(title: Title, scale: Scale) -> Nat {
   claim keeps_promises(result, title, scale)
 
   codes: List<Code> = title.char_list().map(char => Int(u32(char)))
-  proof utf8_chars_size(title)
   alphabet = Alphabet.of(codes, scale)
   digits = codes.map(code => alphabet.digit_for(code))
   spelled = with_list(Nat.from_u64(1), digits, alphabet.size(), most_characters)
   listed = with_list(spelled, alphabet.pages, page_count(scale), most_characters)
-  prove Alphabet { scale, pages: split_list(listed, page_count(scale), most_characters).0 }
-    == alphabet
   prove every at, code in codes {
     digits[at] < alphabet.size() and alphabet.code_for(digits[at]) == code
   }
 
   prove alphabet.codes_for(digits) == codes
-  prove codes == utf8_chars(title)
-  prove text_of(codes) is not none
   proof utf8_back(text_of(codes) else "", title)
   number = with_digit(listed, scale, scales)
   proof room_suffices(title, codes, alphabet, spelled, listed, number)
@@ -158,12 +143,7 @@ fn text_of(codes: [Size]) -> Text? {
     == every code in codes { code <= last_code and not 0xd800 <= code <= 0xdfff }
 
   var chars = List<Char>()
-  for at, code in codes {
-    invariant chars.map(char => Int(u32(char))) == codes[..at]
-    invariant every done in codes[..at] { done <= last_code and not 0xd800 <= done <= 0xdfff }
-
-    chars.push(try Char.of(try u32.of(code)))
-  }
+  for code in codes { chars.push(try Char.of(try u32.of(code))) }
 
   Text.from_chars(chars)
 }

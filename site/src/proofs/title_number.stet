@@ -1,7 +1,8 @@
 // How large a title's number can be.
 part of title_number
 
-// What three of the scales promise. The least number of all keeps every promise.
+// What three of the scales promise. The least number of all keeps every promise. A link of 100
+// characters holds 584 bits, and the stones take up to 131, which leaves 453 for the title.
 spec fn keeps_promises(number: Nat, title: Str, scale: Int) -> Bool {
   match scale {
     0 => number.value() < 1 << 453 or not keeps_to_pages(title, 7, 1)
@@ -80,11 +81,15 @@ proof fn room_suffices(
   if alphabet.scale == 0 and keeps_to_pages(title, 7, 1) {
     pages_are_few(title, alphabet, 7)
     room_grows(codes.size, pages, 40, 7, 0)
-    prove room(40, 7, 0) <= 1 << 453
+
+    // An eighth stray character wouldn't fit.
+    prove room(40, 7, 0) <= 1 << 453 < room(40, 8, 0)
   } else if alphabet.scale == 7 and keeps_to_pages(title, 4, 128) {
     pages_are_few(title, alphabet, 4)
     room_grows(codes.size, pages, 40, 4, 7)
-    prove room(40, 4, 7) <= 1 << 453
+
+    // Nor would a fifth page.
+    prove room(40, 4, 7) <= 1 << 453 < room(40, 5, 7)
   } else if alphabet.scale == 21 {
     pigeonhole_in_range(alphabet.pages, page => page, 0, 1)
     room_grows(codes.size, pages, if codes.size <= 20 { 20 } else { 40 }, 1, 21)
