@@ -1,5 +1,6 @@
 #!/usr/bin/env python3
-"""Gives the built site the slowest drafts that a random search found, and a long list of orders."""
+"""Gives the built site the slowest drafts that a random search found, the longest links, and a long
+list of orders."""
 import contextlib
 import json
 import sys
@@ -79,6 +80,26 @@ def the_slowest_drafts_are_judged_in_time(profile, address):
             tab.expect(".caption", "Try row 1. You can finish in 3 presses, at par.")
 
 
+def the_longest_links_are_made_and_read_in_time(profile, address):
+    title = "".join(chr(0x10FFFF - 26_000 * at) for at in range(40))
+    with doomed_tab(profile, address) as tab:
+        reload_with(tab, "draft", {**draft(LARGEST_WITH_A_PAR), "title": title})
+        tab.click("Make an order")
+        tab.expect(".appraisal", "Par 3")
+        with within(1, tab, "Making the link for the most varied title"):
+            tab.run("document.querySelector('.editor footer button').click()")
+            tab.expect(".shown-link input", "")
+
+        link = tab.run("document.querySelector('.shown-link input').value")
+        with within(1, tab, "Opening it"):
+            tab.run(f"location = {json.dumps(link)}")
+            tab.expect(".order h2", title)
+
+        with within(2, tab, "Refusing a link of a million characters"):
+            tab.run("location.hash = 'Blue'.repeat(250_000) + '.2'")
+            tab.expect(".toast button", "OK")
+
+
 def a_thousand_orders_are_listed(profile, address):
     listings = [
         {"draft": draft(f"solid 2 {n % 10 + 1} {n // 10 % 10 + 1} {n // 100 + 1} | jar 2 1 4"), "par": 1}
@@ -93,4 +114,8 @@ def a_thousand_orders_are_listed(profile, address):
 
 
 if __name__ == "__main__":
-    run_checks(the_slowest_drafts_are_judged_in_time, a_thousand_orders_are_listed)
+    run_checks(
+        the_slowest_drafts_are_judged_in_time,
+        the_longest_links_are_made_and_read_in_time,
+        a_thousand_orders_are_listed,
+    )

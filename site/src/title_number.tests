@@ -4,6 +4,12 @@ import ./numeral { with_digit, with_list }
 
 test "a title comes back exactly" (title: Title) { expect title_in(number_for(title)) == title }
 
+test "so does one whose characters are from all over Unicode" (picks: List<(u32, Scale)>) {
+  chars = picks.filter_map(((code, scale)) => Char.of((code % 0x11_0000) >> scale))
+  title: Title = Text.from_chars(chars).first_chars(40)
+  expect title_in(number_for(title)) == title
+}
+
 test "the edges of ASCII and of Unicode come back at every scale" {
   title = "\u{0}\u{7f}\u{80}\u{d7ff}\u{e000}\u{ffff}\u{10000}\u{10ffff}\u{0}"
   expect title_in(number_at(title, each(0..22))) == title
