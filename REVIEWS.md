@@ -45,3 +45,60 @@ worst is first.
 Two of README.md's limits aren't quite what happens. A tab on the version before made orders didn't
 drop their presses: it saved nothing, and said so. And a short link that an older tab has refused
 doesn't open on a reload: it has to be opened again.
+
+## 9 January 2027, at 1e56dcf
+
+**One bug was found.** This review looked where the last one didn't, on the built site in Chromium.
+
+### The bug: tabs that save at nearly the same time lose each other's orders and presses
+
+It takes two tabs within about half a second, or longer on a day that's slow to make. No tab warns of it.
+
+**A made order goes missing from "My orders".** In a new browser, open these in two background tabs
+at once, as "Open all" does for a folder of bookmarks:
+
+    #AfWaeuKvbimaLf4nnrWG6HXEWpFs.2
+    #BB8FhC5kjXrQG0_QrohFctqdw3Q.2
+
+- *The right answer:* the list has both. README.md says that it "has each made order that has been opened".
+- *What it did:* the tabs showed "A First Pinch" and "What Is Left", but the list had only "What Is
+  Left", in 5 tries of 5. Reloading the first tab showed "What Is Left" too. Its link had been taken
+  out of the address, so the page had no way back to that order. Of three links, one or two were lost.
+- *At a hand's pace:* first choose "Today's order", go by "Previous day" to 11 December 2026, and close
+  the tab. Links that were opened half a second apart then lost the first order, in 5 tries of 5. With
+  13 March 2027 saved as the open order, three links a second apart left one entry, in 4 of 4.
+- Nothing was lost with links three seconds apart after 11 December, or 0.15 seconds apart in a new browser.
+
+**A press in another order is lost too.** Have order 5 open in one tab, and 12 December 2026 in
+another. Choose "Previous day" there, and 0.2 seconds later press row 1 in the first tab, which shows
+Presses 1. Wait two seconds, and in that tab open order 1 and then order 5.
+
+- *The right answer:* Presses 1. "An order keeps its presses while others are played", and the tabs
+  weren't playing the same order.
+- *What it did:* Presses 0, in 5 tries of 5. With three seconds between the two moves, it kept the press.
+
+Bests were safe: two tabs that filled different orders in the same instant kept both.
+
+### What else was tried
+
+- All eighteen orders and 205 market days, from 1969 to 2100, were read from the drawing, solved by a
+  separate model and filled at par, going on by N. Every par agreed, and no day's stones came twice.
+- About 2,800 random steps by mouse, touch and key, many while pieces were falling. The stones, jars,
+  forecasts, hints, verdicts and bests agreed with the model.
+- About 3,000 random steps in the editor, by mouse and keyboard. Its fields, its drawing, the saved
+  draft and 589 pars agreed with the model.
+- Double clicks on buttons that close a dialog or change the order, clicks outside a dialog, and the
+  keys after a focused button has gone.
+- Storage that the browser blocks, seven locales, high contrast, twelve sizes of window, and links
+  with a query or "index.html" before the "#".
+
+### For the owner to decide
+
+1. **An English greeting with many emoji can pass 100 characters too.** With the stones of the
+   ticket's case 3, `🎂🎉❤️👍🏽🦚💎⭐✨🔥🥳 Happy birthday Grandma! 🇬🇧🎈` gives 116, and
+   `С днём рождения, бабушка — «реши» №5 🎂🎉❤` gives 101. Both open whole. This is README.md's open question.
+2. **The peacock gets too small to read on a short laptop screen.** At 1366 by 625, open a made order
+   with a title of two lines, and copy its link. The feathers' numbers are about 5 pixels high, and
+   they're the only way to choose one of the eighteen.
+3. **Z doesn't undo on a Russian keyboard layout,** though Ctrl+Z does. On a French one, the top row's
+   number keys press a row only with Shift.
