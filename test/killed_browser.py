@@ -22,19 +22,19 @@ class Site(http.server.SimpleHTTPRequestHandler):
         pass
 
 
-class Tab:
-    """Drives a new tab by the DevTools protocol, whose messages each end in a zero byte."""
+class Browser:
+    """Speaks the DevTools protocol, whose messages each end in a zero byte."""
 
-    def __init__(self, pipe, address):
-        self.pipe, self.unread, self.last_id, self.session = pipe, b"", 0, {}
-        target = self.call("Target.createTarget", url=address)
-        self.session = self.call("Target.attachToTarget", **target, flatten=True)
-        self.expect("h1", "Grinding for Blue")
+    def __init__(self, pipe):
+        self.pipe, self.unread, self.last_id = pipe, b"", 0
 
-    def call(self, method, **params):
+    def send(self, method, session, params):
         self.last_id += 1
-        request = {"id": self.last_id, "method": method, "params": params, **self.session}
+        request = {"id": self.last_id, "method": method, "params": params, **session}
         self.pipe.sendall(json.dumps(request).encode() + b"\0")
+
+    def call(self, method, session, params):
+        self.send(method, session, params)
         while True:
             while b"\0" not in self.unread:
                 self.unread += self.pipe.recv(65536) or sys.exit("Chromium has gone")
@@ -42,6 +42,18 @@ class Tab:
             reply = json.loads(message)
             if reply.get("id") == self.last_id:
                 return reply.get("result", {})
+
+
+class Tab:
+    """Opens a new tab, and doesn't wait for its page."""
+
+    def __init__(self, browser, address, background=False):
+        self.browser, self.session = browser, {}
+        self.target = self.call("Target.createTarget", url=address, background=background)
+        self.session = self.call("Target.attachToTarget", **self.target, flatten=True)
+
+    def call(self, method, **params):
+        return self.browser.call(method, self.session, params)
 
     def run(self, code):
         return self.call("Runtime.evaluate", expression=code).get("result", {}).get("value")
@@ -58,11 +70,27 @@ class Tab:
         self.click(*(f"Press row {row}" for row in rows))
 
     def expect(self, selector, text):
-        deadline = time.monotonic() + 20
-        while (shown := self.text(selector)) != text:
-            if time.monotonic() > deadline:
-                sys.exit(f"{selector} says {shown!r}, and should say {text!r}")
-            time.sleep(0.05)
+        wait_for(selector, lambda: self.text(selector), text)
+
+    def reload(self):
+        self.run("document.querySelector('h1').remove(); location.reload()")
+        self.expect("h1", "Grinding for Blue")
+
+    def expect_listed(self, *titles):
+        """Opens "My orders" from the editor, and expects these titles in any order."""
+        self.click("Make an order")
+        self.run("document.querySelector('.editor header button').click()")
+        self.expect(".my-orders h2", "My orders")
+        listed = "[...document.querySelectorAll('.my-orders strong')].map(it => it.textContent)"
+        wait_for("My orders", lambda: sorted(json.loads(self.run(f"JSON.stringify({listed})"))), sorted(titles))
+
+
+def wait_for(name, read, wanted):
+    deadline = time.monotonic() + 20
+    while (shown := read()) != wanted:
+        if time.monotonic() > deadline:
+            sys.exit(f"{name} says {shown!r}, and should say {wanted!r}")
+        time.sleep(0.05)
 
 
 @contextlib.contextmanager
@@ -78,7 +106,9 @@ def doomed_tab(profile, address):
     )
     theirs.close()
     try:
-        yield Tab(ours, address)
+        tab = Tab(Browser(ours), address)
+        tab.expect("h1", "Grinding for Blue")
+        yield tab
     finally:
         os.killpg(browser.pid, signal.SIGKILL)
         browser.wait()

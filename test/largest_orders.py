@@ -34,8 +34,7 @@ def draft(columns):
 
 def reload_with(tab, key, value):
     tab.run(f"localStorage.{key} = {json.dumps(json.dumps(value))}")
-    tab.run("document.querySelector('h1').remove(); location.reload()")
-    tab.expect("h1", "Grinding for Blue")
+    tab.reload()
 
 
 @contextlib.contextmanager
