@@ -1,7 +1,7 @@
 import test_tabs { BrowserTab, css, open_tab, wait }
 import ./commands { commands }
 import ./orders { orders }
-import ./playing { caption, scores, stack }
+import ./playing { caption, local_storage, put_back, scores, stack }
 import ./solving { route_for }
 
 type Row = Int where 0 <= it <= 2
@@ -127,16 +127,6 @@ const fillings: List<(Place, List<Int>)> = [
 type Filling = Int where 0 <= it < fillings.size
 type Event = fill(Filling) | old_version_fills(Filling) | local_storage_reaches_disk | crash | race
 type Events = List<(Event, Bool)> where it.size <= 6
-
-fn local_storage(tab: BrowserTab) -> Map<Text, Text?> {
-  Map.of(tab.stored_keys(:local), key => (copy key, tab.stored(:local, key)))
-}
-
-fn put_back(tab: BrowserTab, earlier: Map<Text, Text?>, is_heard: Bool) {
-  for key in tab.stored_keys(:local) {
-    tab.store(:local, key, earlier.get(key) else none, is_heard: is_heard)
-  }
-}
 
 // A crash takes local storage back to what had reached the disk. So does a race, in which a tab
 // that hasn't heard of the latest saves writes over them.

@@ -50,3 +50,13 @@ pub fn is_short(fragment: Str) -> Bool {
     and fragment.bytes.all(c => c is 'A'..='Z' | 'a'..='z' | '0'..='9' | '-' | '_' | '.' | '=')
     and fragment.bytes.last() is some('A'..='Z' | 'a'..='z' | '0'..='9')
 }
+
+pub fn local_storage(tab: BrowserTab) -> Map<Text, Text?> {
+  Map.of(tab.stored_keys(:local), key => (copy key, tab.stored(:local, key)))
+}
+
+pub fn put_back(tab: BrowserTab, earlier: Map<Text, Text?>, is_heard: Bool) {
+  for key in tab.stored_keys(:local) {
+    tab.store(:local, key, earlier.get(key) else none, is_heard: is_heard)
+  }
+}
