@@ -5,20 +5,17 @@ import time { Date }
 import ./advice { Advice, advise }
 import ./appraisal { order_from }
 import ./attempt { Attempt }
-import ./bookmark { Bookmark }
 import ./choice { Choice }
 import ./draft { Draft }
 import ./orders { Order }
 import ./panel
+import ./progress
 import ./record { Best, Record }
 import ./shelf { Listing, Shelf }
 import ./sound
 import ./stroke { Stroke }
 
 const tumble_time = 900ms
-
-// It's only read as an order opens, so each tab plays its own game.
-live saved_bookmark = storage.slot("bookmark", Bookmark())
 
 // The slot is there as soon as the page opens, but a crash or a race between tabs can take its
 // latest saves. The backups outlast both, and come a moment later.
@@ -81,12 +78,12 @@ pub var hint: Advice? = none
 
 // What's saved may have been damaged, so a made order is judged again.
 fn left_off() -> Choice {
-  latest = @saved_bookmark.value.latest()
+  latest = progress.latest_choice()
   if latest is :made(draft) and order_from(draft) is none { :feather(0) } else { latest }
 }
 
 fn saved_attempt(chosen: Choice, order: Order) -> Attempt {
-  Attempt.resumed(order, @saved_bookmark.value.presses_in(chosen))
+  Attempt.resumed(order, progress.presses_in(chosen))
 }
 
 pub fn ask_for_hint() { @hint = advise(@attempt) }
@@ -101,7 +98,7 @@ pub fn stop_aiming(aimer: Aimer, row: Size) { @aims.retain(it => it != Aim { aim
 pub fn press(row: Size) {
   stroke = Stroke(@mortar, row)
   if not @attempt.press(row) { return }
-  after_change()
+  after_move()
   show_tumble(stroke)
 }
 
@@ -121,13 +118,13 @@ action show_tumble(stroke: Stroke) {
 pub fn undo() {
   if not @attempt.can_undo() { return }
   @attempt.undo()
-  after_change()
+  after_move()
 }
 
 pub fn start_over() {
   if @attempt.presses.is_empty() { return }
   @attempt.start_over()
-  after_change()
+  after_move()
 }
 
 pub fn open(chosen: Choice) {
@@ -141,10 +138,9 @@ pub fn open_made(draft: Draft) -> Bool {
   chosen = Choice.made(draft)
   Window.scroll_into_view("order")
   if chosen.is_same_order(@choice) and @outcome != :filled {
-    // This is no move, so it mustn't save these presses over another tab's.
     @choice = chosen
     @attempt.retitle(order.title)
-    @saved_bookmark.change(it => it.move_to(chosen, it.presses_in(chosen)))
+    progress.move_to(chosen)
   } else {
     switch_to(chosen, order)
   }
@@ -159,7 +155,11 @@ pub fn unlist(draft: Draft) { @saved_shelf.change(it => it.remove(draft)) }
 fn switch_to(chosen: Choice, order: Order) {
   @choice = chosen
   @attempt = saved_attempt(chosen, order)
-  if @outcome == :filled { @attempt = Attempt(@attempt.order) }
+  if @outcome == :filled {
+    @attempt = Attempt(@attempt.order)
+    progress.clear(chosen)
+  }
+
   after_change()
 }
 
@@ -193,6 +193,11 @@ pub fn open_next() {
   }
 }
 
+fn after_move() {
+  progress.keep(@choice, @attempt.presses)
+  after_change()
+}
+
 fn after_change() {
   show_tumble.stop()
   @tumbling = none
@@ -208,8 +213,7 @@ fn after_change() {
     @saved_shelf.change(_ => {})
   }
 
-  (chosen, presses) = (@choice, @attempt.presses)
-  @saved_bookmark.change(it => it.move_to(chosen, presses))
+  progress.move_to(@choice)
 }
 
 // Entering an unfilled attempt changes nothing, but it tries a failed save again.

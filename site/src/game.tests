@@ -216,12 +216,11 @@ test "any key that makes no move leaves the page and what's saved as they were" 
   tab.store(:local, "bookmark", "\{\"choice\":\{\"feather\":2\},\"presses\":{presses}\}")
   tab.reload()
   tab.press("h")
-  elsewhere = `{"choice":{"feather":2},"presses":[0]}`
-  tab.store(:local, "bookmark", elsewhere)
-  (screen, figures) = (tab.screen(), scores(tab))
+  tab.store(:local, "bookmark", `{"choice":{"feather":2},"presses":[0]}`)
+  (screen, figures, saved) = (tab.screen(), scores(tab), local_storage(tab))
   tab.press(commands[each(0..commands.size)].keys.replace("mod", "ctrl"))
   if scores(tab) == figures {
-    expect tab.screen() == screen and tab.stored(:local, "bookmark") == elsewhere
+    expect tab.screen() == screen and local_storage(tab) == saved
   }
 }
 

@@ -1,0 +1,95 @@
+// Keeps the open order, and each order's presses. A tab may not have heard of another's latest
+// saves, so each order has keys of its own in storage, and only a move writes its presses.
+import json { Json }
+import storage
+import widgets/toasts
+import ./bookmark { Bookmark }
+import ./choice { Choice, keys_follow_orders }
+import ./stamp { Stamp, stamp_after }
+
+data Progress { presses: List<Size>, at: Stamp }
+Progress is Json { is_saved = true }
+
+// A move writes `played`. Opening a filled order writes `cleared`, which stands in for just the
+// presses that it found, so it can't take a move that another tab has made meanwhile.
+type Kind = played | cleared
+
+fn key_for(kind: Kind, choice: Choice) -> Text { "{kind.name}/{choice.key()}" }
+
+// Saving one order's presses never writes over another's.
+pub proof fn keys_differ(kind: Kind, one: Choice, other_kind: Kind, other: Choice) {
+  claim (key_for(kind, one) == key_for(other_kind, other))
+    == (kind == other_kind and one.is_same_order(other))
+
+  keys_follow_orders(one, other)
+}
+
+// It's only read as an order opens, so each tab plays its own game.
+live saved_bookmark = storage.slot("bookmark", Bookmark())
+
+// What storage has refused, by key.
+var unsaved = Map<Text, Progress>()
+
+pub fn latest_choice() -> Choice { @saved_bookmark.value.latest() }
+
+pub fn presses_in(choice: Choice) -> List<Size> { progress_in(choice).presses }
+
+pub fn keep(choice: Choice, presses: List<Size>) {
+  at = stamp_after(progress_in(choice).at, Clock.now())
+  write(key_for(:played, choice), Progress { presses, at })
+}
+
+pub fn clear(choice: Choice) {
+  write(key_for(:cleared, choice), Progress { presses: [], at: progress_in(choice).at })
+}
+
+// It also tries any failed saves again.
+pub fn move_to(choice: Choice) {
+  for key, progress in replace(edit @unsaved, Map()) {
+    if is_newer(progress, key) { write(key, progress) }
+  }
+
+  @saved_bookmark.change(it => it.move_to(choice))
+}
+
+fn progress_in(choice: Choice) -> Progress {
+  played = read(key_for(:played, choice))
+    else Progress { presses: @saved_bookmark.value.older_presses_in(choice), at: 0 }
+  if read(key_for(:cleared, choice)) is some(cleared) and cleared.at == played.at {
+    cleared
+  } else {
+    played
+  }
+}
+
+fn read(key: Str) -> Progress? {
+  if @unsaved.get(key) is some(progress) and is_newer(progress, key) {
+    progress
+  } else {
+    stored(key)
+  }
+}
+
+fn stored(key: Str) -> Progress? { json.try_decode<Progress>(try Storage.get(:local, key)) }
+
+// Another tab may have played the order since this one's save failed.
+fn is_newer(progress: Progress, key: Str) -> Bool {
+  other = stored(key) else return true
+  progress.at > other.at
+}
+
+fn write(key: Str, progress: Progress) {
+  if not Storage.set(:local, key, json.encode(progress)) { @unsaved[key] = progress }
+}
+
+// The slot says the same by itself, if it has failed too.
+task tell_of_unsaved_presses {
+  run while not @unsaved.is_empty() and not @saved_bookmark.has_failed
+
+  _ = await toasts.show_with_button(
+    "Your changes couldn't be saved on this device.",
+    "Dismiss",
+    kind: :error,
+    duration: 0s,
+  )
+}
