@@ -11,7 +11,7 @@ import ./orders { Order }
 import ./panel
 import ./progress
 import ./record { Best, Record }
-import ./shelf { Listing, Shelf }
+import ./saved_shelf
 import ./sound
 import ./stroke { Stroke }
 
@@ -22,9 +22,6 @@ const tumble_time = 900ms
 live saved_record = storage.slot("record", Record())
 live backups = storage.records<Best>("bests")
 pub live record = @saved_record.value.restored(@backups.all.values())
-
-live saved_shelf = storage.slot("shelf", Shelf())
-pub live shelf = @saved_shelf.value
 
 pub var choice = left_off()
 pub var attempt = saved_attempt(@choice, @choice.order())
@@ -145,11 +142,9 @@ pub fn open_made(draft: Draft) -> Bool {
     switch_to(chosen, order)
   }
 
-  @saved_shelf.change(it => it.put_first(Listing { draft, par: order.par }))
+  saved_shelf.put_first(draft, order.par)
   true
 }
-
-pub fn unlist(draft: Draft) { @saved_shelf.change(it => it.remove(draft)) }
 
 // An order goes on from where it was left, unless it was left filled.
 fn switch_to(chosen: Choice, order: Order) {
@@ -209,10 +204,7 @@ fn after_change() {
   @aims.retain(it => it.row < height)
 
   save_record()
-  if @saved_shelf.has_failed {
-    @saved_shelf.change(_ => {})
-  }
-
+  saved_shelf.retry_failed_saves()
   progress.move_to(@choice)
 }
 

@@ -3,18 +3,19 @@ import icons { Icon }
 import widgets/dialog
 import ./game
 import ./panel
+import ./saved_shelf
 import ./shelf { Listing }
 
 pub view MyOrders() {
   <dialog.Dialog class="my-orders" aria-label="My orders" on.close={panel.close()}>
     <h2 id="my-orders" tabindex="-1" autofocus>"My orders"</h2>
-    if game.shelf.listings.is_empty() {
+    if saved_shelf.listings.is_empty() {
       <p class="muted">
         "An order that you make and play, or open from a link, will be kept here."
       </p>
     } else {
       <ul class="list">
-        for listing in game.shelf.listings key listing.draft.key() { <Entry listing={listing}/> }
+        for listing in saved_shelf.listings key listing.draft.key() { <Entry listing={listing}/> }
       </ul>
     }
     <footer><button class="primary" on.click={panel.close()}>"Back to the mortar"</button></footer>
@@ -37,7 +38,7 @@ view Entry(listing: Listing) {
       class="ghost"
       aria-label="Remove {draft.name()}"
       on.click={
-        game.unlist(draft)
+        saved_shelf.remove(listing)
         Window.focus("my-orders")
       }
     >

@@ -1,26 +1,140 @@
-// The made orders that the player has opened, latest first.
+// The made orders that the player has opened. Each carries the time of its latest change, so what
+// several tabs have saved can be put together in any order.
 import json { Json }
 import ./draft { Draft }
+import ./stamp { Stamp, stamp_after }
 
 // The par is kept only so that listing an order takes no search. It's found again as one opens.
-pub data Listing { draft: Draft, par: Size }
-
-pub type Shelf { pub readonly listings: List<Listing> = [] }
-pub Shelf is Json
-
-pub fn Shelf.new() -> Shelf { Shelf {} }
-
-pub fn Shelf.put_first(edit self, listing: Listing) {
-  // It's listed once, and first, and the others stay as they were.
-  claim @listings
-    == [listing] + (old @listings).filter(it => it.draft.stones != listing.draft.stones)
-
-  @remove(listing.draft)
-  @listings.insert(0, listing)
+// A removed order's listing stays, so that an earlier copy of it can't bring it back.
+pub data Listing {
+  draft: Draft,
+  par: Size,
+  opened_at: Stamp = 0,
+  changed_at: Stamp = 0,
+  is_removed: Bool = false,
 }
 
-pub fn Shelf.remove(edit self, draft: Draft) {
-  claim @listings == (old @listings).filter(it => it.draft.stones != draft.stones)
+pub Listing is Json
 
-  @listings.retain(it => it.draft.stones != draft.stones)
+// Each change has a backup of its own, so an earlier one is never written over a later.
+pub fn Listing.key(self) -> Text { "{@changed_at} {@draft.key()}" }
+
+// Each order's latest listing, by its draft's key.
+pub type Shelf { pub readonly latest: Map<Text, Listing> }
+  claim every key, listing in @latest { listing.draft.key() == key }
+
+pub fn Shelf.new(listings: [Listing]) -> Shelf {
+  // No order is lost, and each has its latest change.
+  claim every listing in listings {
+    result.latest.get(listing.draft.key()) is some(kept) and kept.changed_at >= listing.changed_at
+  }
+
+  // None is made up.
+  claim every _, kept in result.latest { listings.has(kept) }
+
+  var shelf = Shelf { latest: Map() }
+  for listing in listings { shelf.enter(listing) }
+  shelf
+}
+
+pub fn Shelf.enter(edit self, listing: Listing) {
+  spec key = listing.draft.key()
+  spec earlier = (old @latest).get(key)
+  claim @latest.get(key)
+    == if earlier is some(kept) and kept.changed_at >= listing.changed_at { kept } else { listing }
+  claim every other: Text {
+    other == key or @latest.get(other) == (old @latest).get(other)
+  }
+
+  if not @has_seen(listing) { @latest[listing.draft.key()] = listing }
+}
+
+// Whether it has this change to the order, or a later one.
+fn Shelf.has_seen(self, listing: Listing) -> Bool {
+  @latest.get(listing.draft.key()) is some(kept) and kept.changed_at >= listing.changed_at
+}
+
+pub fn Shelf.has_outdated(self, listing: Listing) -> Bool {
+  @latest.get(listing.draft.key()) is some(kept) and kept.changed_at > listing.changed_at
+}
+
+// What "My orders" shows.
+pub fn Shelf.listings(self) -> List<Listing> {
+  claim every listing: Listing {
+    result.has(listing) == (@latest.get(listing.draft.key()) == listing and not listing.is_removed)
+  }
+
+  // Each order is there once, and the latest is first.
+  claim result.strictly_sorted(is_above)
+
+  @latest.values().filter(it => not it.is_removed).sorted_by(it => (-it.opened_at, it.draft.key()))
+}
+
+// Orders that were opened at the same instant go by their keys, so that every tab agrees.
+spec fn is_above(one: Listing, other: Listing) -> Bool {
+  one.opened_at > other.opened_at
+    or (one.opened_at == other.opened_at and one.draft.key() < other.draft.key())
+}
+
+fn Shelf.next_stamp(self, now: Moment) -> Stamp {
+  claim every _, listing in @latest { result > listing.changed_at and result > listing.opened_at }
+
+  var latest = 0
+  for _, listing in @latest {
+    latest = max(latest, max(listing.changed_at, listing.opened_at))
+  }
+
+  stamp_after(latest, now)
+}
+
+// These give the listing to enter for each thing that a player can do.
+pub fn Shelf.opening(self, draft: Draft, par: Size, now: Moment) -> Listing {
+  at = @next_stamp(now)
+  Listing { draft, par, opened_at: at, changed_at: at }
+}
+
+pub fn Shelf.removal(self, listing: Listing, now: Moment) -> Listing {
+  Listing { ..listing, changed_at: @next_stamp(now), is_removed: true }
+}
+
+fn Shelf.listings_after(self, change: Listing) -> List<Listing> {
+  var changed = self
+  changed.enter(change)
+  changed.listings()
+}
+
+spec fn Shelf.others(self, draft: Draft) -> [Listing] {
+  @listings().filter(it => it.draft.key() != draft.key())
+}
+
+// Whatever the clock says, it's listed once, and first, and the others stay as they were.
+pub proof fn an_opened_order_comes_first(shelf: Shelf, draft: Draft, par: Size, now: Moment) {
+  require shelf.listings() returns _
+    and shelf.listings_after(shelf.opening(draft, par, now)) returns _
+
+  spec opened = shelf.opening(draft, par, now)
+  claim opened.draft == draft and opened.par == par
+  claim shelf.listings_after(opened) == [opened] + shelf.others(draft)
+
+  spec others = shelf.others(draft)
+  prove others.strictly_sorted(is_above)
+  prove every other in others { opened.opened_at > other.opened_at }
+  prove ([opened] + others).strictly_sorted(is_above)
+  spec after = shelf.listings_after(opened)
+  prove every listing: Listing {
+    after.has(listing) == (listing == opened or others.has(listing))
+  }
+
+  prove every listing in after { ([opened] + others).has(listing) }
+  prove every listing in [opened] + others { after.has(listing) }
+  same_members_sorted(after, [opened] + others, is_above)
+}
+
+pub proof fn removing_an_order_leaves_the_others(shelf: Shelf, listing: Listing, now: Moment) {
+  require shelf.listings() returns _ and shelf.listings_after(shelf.removal(listing, now)) returns _
+
+  spec after = shelf.listings_after(shelf.removal(listing, now))
+  claim after == shelf.others(listing.draft)
+
+  same_members_sorted(after, shelf.others(listing.draft), is_above)
 }
