@@ -169,6 +169,43 @@ def a_made_orders_best_outlasts_a_kill(profile, address):
         tab.expect("figcaption", "Each order paints a feather. Par gilds it.")
 
 
+def fill_in(tab, selector, value):
+    tab.run(f"""field = document.querySelector({json.dumps(selector)});
+        field.value = {json.dumps(value)};
+        for (const kind of ['input', 'change']) field.dispatchEvent(new Event(kind, {{bubbles: true}}))""")
+
+
+def expect_draft(tab, title, par):
+    tab.click("Make an order")
+    tab.expect(".appraisal", f"Par {par}")
+    wait_for("The title", lambda: tab.run("document.querySelector('.editor input').value"), title)
+
+
+def made_work_outlasts_a_kill(profile, address):
+    with doomed_tab(profile, address) as tab:
+        expect_draft(tab, "A First Pinch", 2)
+        tab.click("Column 2")
+        fill_in(tab, '[aria-label="Size in row 3"]', "5")
+        fill_in(tab, ".floor label:last-child select", "5")
+        fill_in(tab, ".editor input", "Mine")
+        tab.run("document.querySelector('.editor .primary').click()")
+        tab.expect(".order h2", "Mine")
+        time.sleep(2)
+
+    # The editor is opened at once, so it mustn't take the draft for missing while that's on its way.
+    with doomed_tab(profile, address) as tab:
+        expect_draft(tab, "Mine", 4)
+        tab.expect_listed("Mine")
+        tab.expect(".my-orders small", "Par 4")
+        tab.click("Remove Mine")
+        time.sleep(2)
+
+    with doomed_tab(profile, address) as tab:
+        expect_draft(tab, "Mine", 4)
+        time.sleep(2)
+        tab.expect_listed()
+
+
 def run_checks(*checks):
     site = functools.partial(Site, directory=os.environ["SITE"])
     server = http.server.ThreadingHTTPServer(("127.0.0.1", 0), site)
@@ -179,4 +216,9 @@ def run_checks(*checks):
 
 
 if __name__ == "__main__":
-    run_checks(feathers_outlast_a_kill, a_days_best_outlasts_a_kill, a_made_orders_best_outlasts_a_kill)
+    run_checks(
+        feathers_outlast_a_kill,
+        a_days_best_outlasts_a_kill,
+        a_made_orders_best_outlasts_a_kill,
+        made_work_outlasts_a_kill,
+    )
