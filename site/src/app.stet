@@ -26,7 +26,7 @@ view Page() {
       <button class="ghost" aria-label="Today's order" on.click={game.open_market()}>
         <Icon name={icons.calendar_days}/><span class="wide-only">"Today's order"</span>
       </button>
-      <button class="ghost" aria-label="Make an order" on.click={editor.open()}>
+      <button class="ghost" aria-label="Make an order" on.click={panel.show(:editor)}>
         <Icon name={icons.pencil}/><span class="wide-only">"Make an order"</span>
       </button>
       <button class="ghost" aria-label="How to play" on.click={panel.show(:help)}>

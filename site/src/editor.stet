@@ -1,6 +1,5 @@
 // The editor, in which a player makes an order.
 import icons { Icon }
-import storage
 import widgets/dialog
 import ./appraisal { appraise }
 import ./column_fields { ColumnFields }
@@ -9,24 +8,24 @@ import ./game
 import ./lump { gray }
 import ./my_orders { MyOrdersButton }
 import ./panel
+import ./saved_draft
 import ./sharing { CopyLink }
 import ./sketch { Sketch }
 import ./words
 
-live saved = storage.slot<Draft?>("draft", none)
-
-pub fn open() {
-  if @saved.value is none { copy_open_order() }
-  panel.show(:editor)
-}
-
-fn copy_open_order() { @saved.set(Draft.copy_of(game.attempt.order)) }
+live open_order = Draft.copy_of(game.attempt.order)
 
 fn play(draft: Draft) {
   if game.open_made(draft) { panel.close() }
 }
 
 pub view Editor() {
+  task start_draft {
+    run while not saved_draft.is_loading
+
+    saved_draft.start_with(@open_order)
+  }
+
   <dialog.Dialog class="editor" aria-label="Order editor" on.close={panel.close()}>
     <header>
       <h2 tabindex="-1" autofocus>"Make an order"</h2>
@@ -35,7 +34,7 @@ pub view Editor() {
         <Icon name={icons.x}/>
       </button>
     </header>
-    <Desk draft={@saved.value else Draft.copy_of(game.attempt.order)}/>
+    if not saved_draft.is_loading { <Desk draft={saved_draft.draft else @open_order}/> }
   </dialog.Dialog>
 }
 
@@ -47,10 +46,13 @@ view Desk(draft: Draft) {
 
   <div class="desk">
     <div class="naming">
-      <TitleField title={draft.title} on.change={@saved.set(Draft { ..draft, title: value })}/>
-      <button on.click={copy_open_order()}>"Copy the open order"</button>
+      <TitleField
+        title={draft.title}
+        on.change={saved_draft.save(Draft { ..draft, title: value })}
+      />
+      <button on.click={saved_draft.save(@open_order)}>"Copy the open order"</button>
     </div>
-    <Columns stones={@stones} on.change={@saved.set(Draft { ..draft, stones: value })}/>
+    <Columns stones={@stones} on.change={saved_draft.save(Draft { ..draft, stones: value })}/>
   </div>
   <footer>
     <p class="appraisal" class.playable={@has_par} role="status">{words.appraisal(@appraisal)}</p>

@@ -1,0 +1,53 @@
+// Keeps the draft that all tabs share.
+import json { Json }
+import storage
+import ./draft { Draft }
+import ./stamp { Stamp, stamp_after }
+
+data Revision { draft: Draft, at: Stamp }
+Revision is Json
+
+// Each has a backup of its own, so an earlier one is never written over a later.
+fn Revision.key(self) -> Text { "{@at}" }
+
+// The slot's time is kept apart from it, so that a tab on an older version still shares the draft.
+// A crash can take both back, and the backups outlast that.
+live saved = storage.slot<Draft?>("draft", none)
+live saved_at = storage.slot<Stamp>("draft_changed_at", 0)
+live backups = storage.records<Revision>("drafts")
+live latest = latest_of(@saved.value, @saved_at.value, @backups.all.values())
+
+// Until the backups have come, `draft` may be out of date, and mustn't be shown or changed.
+pub live is_loading = @backups.is_loading
+pub live draft = @latest?.draft
+
+// An older version changes the slot and not its time, so the slot wins a tie.
+fn latest_of(in_slot: Draft?, at: Stamp, backups: [Revision]) -> Revision? {
+  backup = copy backups.max_by(it => it.at)
+  if in_slot is some(draft) and (backup?.at else at) <= at {
+    Revision { draft, at }
+  } else {
+    backup
+  }
+}
+
+// The first draft gets no time, so it can't replace one whose backup the browser wouldn't read.
+pub fn start_with(take first: Draft) {
+  if @draft is none { @saved.set(first) }
+}
+
+pub fn save(take changed: Draft) {
+  revision = Revision { draft: changed, at: stamp_after(@latest?.at else 0, Clock.now()) }
+  @saved.set(changed)
+  if not @saved.has_failed { @saved_at.set(revision.at) }
+  for key in @backups.all.keys() { @backups.remove(key) }
+  @backups.set(revision.key(), revision)
+}
+
+// That's either a copy that nobody has changed yet, or the draft that an older version saved.
+task back_up_first_draft {
+  run while not @backups.is_loading and not @backups.is_unavailable and @backups.all.is_empty()
+  restart on @latest
+
+  if @latest is some(first) { @backups.set(first.key(), first) }
+}
