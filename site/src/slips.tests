@@ -1,9 +1,10 @@
 // Taking back "Copy the open order" and "Remove".
 import test_tabs { BrowserTab, css }
 import ./editing {
-  appraisal, edit_copy_of, link_a, link_b, link_c, listed, set_field, show_list, sketched,
+  appraisal, edit_copy_of, link_a, link_b, link_c, listed, open_muted, set_field, show_list,
+  sketched,
 }
-import ./playing { card }
+import ./playing { card, link_to }
 
 with test_tabs
 
@@ -42,4 +43,101 @@ test "an order that was removed can be put back in its place, without opening it
     tab.reload()
     show_list(tab)
   }
+}
+
+type Which = Int where 0 <= it <= 1
+
+type Edit =
+  | copy_order
+  | bring_back
+  | retitle(Which)
+  | retitle_elsewhere(Which)
+  | resize(Which)
+  | reopen
+
+type Edits = List<Edit> where it.size <= 6
+
+// The open order is the first, so a title of "A First Pinch" and a top lump of 6 are its copy.
+const titles: List<Text> = ["A First Pinch", " "]
+const top_lumps = [6, 5]
+
+test "whatever a copy replaces is offered back, exactly, and just for as long as it should be" (
+  edits: Edits,
+) {
+  (tab, other) = (edit_copy_of(1), edit_copy_of(1))
+  set_field(tab, 2, "Size in row 3", "5")
+  var draft = (0, 1), offered: (Int, Int)? = none
+  for step in [Edit.copy_order] + edits {
+    before = draft
+    match step {
+      :copy_order => {
+        tab.click(copy_order)
+        draft = (0, 0)
+      }
+      :bring_back => if offered is some(replaced) {
+        tab.click(bring_back)
+        draft = copy replaced
+      }
+      :retitle(which) | :retitle_elsewhere(which) => if which != draft.0 {
+        (if step is :retitle(_) { tab } else { other }).type("Title", titles[which])
+        draft.0 = which
+      }
+      :resize(which) => {
+        set_field(tab, 2, "Size in row 3", "{top_lumps[which]}")
+        draft.1 = which
+      }
+      :reopen => {
+        for label in ["Close", "Make an order"] { tab.click(label) }
+        offered = none
+      }
+    }
+
+    if draft != before {
+      offered = if step == :copy_order { before } else { none }
+    }
+
+    expect tab.is_visible(bring_back) == (offered is not none)
+    expect tab.value("Title") == titles[draft.0]
+    expect sketched(tab) == "solid g3 g4 g3 | jar 3x3 b9 b7 b{top_lumps[draft.1]}"
+  }
+}
+
+type Made = Int where 0 <= it <= 2
+type Change = remove(Made) | put_back | open_elsewhere(Made) | reopen
+type Changes = List<Change> where it.size <= 6
+
+// In the model, each opening gives an order a new title, which is also its place.
+test "whatever was last removed is offered back, in its place and under its title" (
+  changes: Changes,
+) {
+  (tab, other) = (open_muted(), open_muted())
+  show_list(tab)
+  var shelf = Map<Made, Int>(), offered: (Made, Int)? = none
+  for at, change in [Change.open_elsewhere(0), :open_elsewhere(1), :open_elsewhere(2)] + changes {
+    match change {
+      :remove(order) => if shelf.swap_remove(order) is some(title) {
+        tab.click("Remove {title}")
+        offered = (order, title)
+      }
+      :put_back => if offered.take() is some((order, title)) {
+        tab.click(put_back)
+        if not shelf.has(order) { shelf[order] = title }
+      }
+      :open_elsewhere(order) => {
+        other.visit(link_to("solid g3 g4 g3 | jar {order + 1}x3 b9 b7 b6", title: "{at}"))
+        shelf[order] = at
+      }
+      :reopen => {
+        tab.press("escape")
+        show_list(tab)
+        offered = none
+      }
+    }
+
+    expect tab.is_visible(put_back) == (offered is not none)
+    expect tab.texts(css(".my-orders strong"))
+      == shelf.values().sorted().reversed().map(it => "{it}")
+  }
+
+  expect tab.is_visible("Order 1 of 18")
 }
