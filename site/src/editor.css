@@ -25,8 +25,12 @@ button, input { min-height: 44px; }
   overflow-y: auto;
 }
 
-.naming { grid-column: 1 / -1; display: flex; align-items: end; gap: 8px; }
+.naming { grid-column: 1 / -1; display: flex; flex-wrap: wrap; align-items: end; gap: 8px; }
 .naming label { flex: 1; min-width: 0; }
+
+/* The offer never moves "Copy the open order", so a second tap on that can't land on it. */
+.naming > button { order: 1; }
+
 .column { display: grid; align-content: start; gap: 8px; outline: none; }
 .pair { display: flex; gap: 8px; }
 .pair button { flex: 1 1 auto; }
@@ -39,6 +43,7 @@ footer { display: flex; flex-wrap: wrap; align-items: center; gap: 8px; }
   .editor { width: 100vw; height: 100dvh; padding: 6px 8px 8px; border-radius: 0; font-size: 0.92rem; }
   h2 { font-size: 1.15rem; }
   .desk { grid-template: none / minmax(0, 1fr); grid-auto-rows: max-content; }
+  .offer { flex-basis: 100%; order: 2; }
   .appraisal { flex-basis: 100%; text-align: center; }
   footer > :global(button) { flex: 1; }
 }

@@ -44,13 +44,40 @@ view Desk(draft: Draft) {
   live appraisal = appraise(@stones)
   live has_par = @appraisal is :par(_)
 
+  // The draft that a copy of the open order replaced, until this tab or another changes that copy.
+  var replaced: Draft? = none
+
+  task end_offer {
+    restart on draft
+
+    if draft != @open_order { @replaced = none }
+  }
+
+  fn copy_open_order() {
+    if saved_draft.draft == @open_order { return }
+    @replaced = saved_draft.draft
+    saved_draft.save(@open_order)
+  }
+
+  fn bring_back(earlier: Draft) {
+    saved_draft.save(earlier)
+    Window.focus("copy-order")
+  }
+
   <div class="desk">
     <div class="naming">
       <TitleField
         title={draft.title}
         on.change={saved_draft.save(Draft { ..draft, title: value })}
       />
-      <button on.click={saved_draft.save(@open_order)}>"Copy the open order"</button>
+      <button id="copy-order" on.click={copy_open_order()}>"Copy the open order"</button>
+      if @replaced is some(earlier) {
+        <div class="offer">
+          <button on.click={bring_back(earlier)}>
+            <Icon name={icons.undo_2}/>"Bring back my draft"
+          </button>
+        </div>
+      }
     </div>
     <Columns stones={@stones} on.change={saved_draft.save(Draft { ..draft, stones: value })}/>
   </div>

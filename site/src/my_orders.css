@@ -1,5 +1,6 @@
 .my-orders { width: min(32rem, 94vw); max-width: none; }
-h2 { color: #86a2ff; outline: none; }
+header { display: flex; align-items: center; justify-content: space-between; gap: 8px; min-height: 44px; }
+h2 { margin: 0; color: #86a2ff; outline: none; }
 button { min-height: 44px; }
 li { gap: 4px; padding-block: 4px; border: 0; }
 

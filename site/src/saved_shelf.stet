@@ -39,6 +39,10 @@ pub action put_first(draft: Draft, par: Size) {
 
 pub fn remove(listing: Listing) { save(@shelf.removal(listing, Clock.now())) }
 
+pub fn put_back(listing: Listing) {
+  if @shelf.return_of(listing, Clock.now()) is some(returned) { save(returned) }
+}
+
 pub fn retry_failed_saves() {
   if @saved.has_failed { save_in_slot([]) }
   if @backups.has_failed { back_up() }

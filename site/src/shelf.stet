@@ -97,6 +97,14 @@ pub fn Shelf.removal(self, listing: Listing, now: Moment) -> Listing {
   Listing { ..listing, changed_at: @next_stamp(now), is_removed: true }
 }
 
+pub fn Shelf.return_of(self, listing: Listing, now: Moment) -> Listing? {
+  // Nothing changes if the order has been listed again.
+  claim (result is none) == any listed in @listings() { listed.draft.key() == listing.draft.key() }
+
+  if @latest.get(listing.draft.key()) is some(kept) and not kept.is_removed { return none }
+  Listing { ..listing, changed_at: @next_stamp(now) }
+}
+
 fn Shelf.listings_after(self, change: Listing) -> List<Listing> {
   var changed = self
   changed.enter(change)
@@ -137,4 +145,16 @@ pub proof fn removing_an_order_leaves_the_others(shelf: Shelf, listing: Listing,
   claim after == shelf.others(listing.draft)
 
   same_members_sorted(after, shelf.others(listing.draft), is_above)
+}
+
+// Whatever has been done to the list meanwhile, the order comes back with its title, stones and par,
+// and with the time of opening that gives it its place. The others stay as they were.
+pub proof fn an_order_is_put_back_as_it_was(shelf: Shelf, listing: Listing, returned: Listing, now: Moment) {
+  require not listing.is_removed and shelf.return_of(listing, now) returns _
+  require shelf.return_of(listing, now) == returned
+  require shelf.listings() returns _ and shelf.listings_after(returned) returns _
+  claim returned == Listing { ..listing, changed_at: returned.changed_at }
+  claim every other: Listing {
+    shelf.listings_after(returned).has(other) == (other == returned or shelf.listings().has(other))
+  }
 }

@@ -1,5 +1,5 @@
 // Taking back "Copy the open order" and "Remove".
-import test_tabs { BrowserTab, css }
+import test_tabs { BrowserTab, css, open_blank_tab, wait }
 import ./editing {
   appraisal, edit_copy_of, link_a, link_b, link_c, listed, open_muted, set_field, show_list,
   sketched,
@@ -43,6 +43,52 @@ test "an order that was removed can be put back in its place, without opening it
     tab.reload()
     show_list(tab)
   }
+}
+
+test "both offers are next in line for the keyboard" {
+  tab = edit_copy_of(1)
+  tab.type("Title", "Mine")
+  tab.press_in(copy_order, "enter")
+  for key in ["tab", "enter"] { tab.press(key) }
+  expect shown_draft(tab) == "Mine: Par 2" and tab.is_focused(copy_order)
+  tab.click("Play it")
+  tab.click("My orders")
+  tab.press_in("Remove Mine", "enter")
+  expect listed(tab).is_empty()
+  for key in ["tab", "space"] { tab.press(key) }
+  expect listed(tab) == ["Mine: Par 2"] and tab.is_focused(css(".my-orders h2"))
+}
+
+fn tap_in_sight(tab: BrowserTab, label: Str, width: Int, height: Int) {
+  box = tab.bounding_box(label)
+  expect box.x >= 0.0 and box.x + box.width <= F64(width) and box.height >= 44.0
+  expect box.y >= 0.0 and box.y + box.height <= F64(height)
+  expect not tab.overflows_horizontally(css("dialog, dialog header, .desk"))
+  tab.tap(label)
+}
+
+test "both offers are in sight on a phone, even from the end of a long list" {
+  set_time_limit(120s)
+  (width, height) = each((320, 600), (390, 760))
+  tab = open_blank_tab()
+  tab.add_touch_screen()
+  tab.resize(width, height)
+  for size in 8..20 {
+    tab.visit(link_to("solid g3 | jar 1x3 b{size}", title: "{size}"))
+  }
+
+  tab.tap("Make an order")
+  tab.type("Title", "Mine")
+  tab.tap(copy_order)
+  wait(1s)
+  tap_in_sight(tab, bring_back, width, height)
+  expect tab.value("Title") == "Mine"
+  tab.tap(css(".editor button", text: "My orders"))
+  wait(1s)
+  tab.tap("Remove 8")
+  wait(1s)
+  tap_in_sight(tab, put_back, width, height)
+  expect listed(tab).size == 12 and listed(tab).last() == "8: Par 1"
 }
 
 type Which = Int where 0 <= it <= 1
