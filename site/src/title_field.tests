@@ -1,0 +1,42 @@
+// Typing and pasting into a title that has little room left.
+import test_tabs { BrowserTab }
+import ./editing { edit_copy_of }
+
+with test_tabs
+
+const alexandria = "A puzzle for my dear friend Alexandria"
+
+// It selects `count` characters, after the first `skipped`.
+fn select_in(title: Str, skipped: Int, count: Int) -> BrowserTab {
+  tab = edit_copy_of(1)
+  tab.type("Title", title)
+  tab.press("home")
+  for _ in 0..skipped { tab.press("right") }
+  for _ in 0..count { tab.press("shift+right") }
+  tab
+}
+
+// A Backspace shows where the caret was left.
+fn expect_title(tab: BrowserTab, before_caret: Str, after_caret: Str) {
+  expect tab.value("Title") == before_caret + after_caret
+  tab.press("backspace")
+  kept = before_caret.first_chars(max(before_caret.char_count() - 1, 0)) + after_caret
+  expect tab.value("Title") == kept
+  tab.reload()
+  tab.click("Make an order")
+  expect tab.value("Title") == kept
+}
+
+test "typing at the start of a long title leaves its end alone" {
+  tab = select_in(alexandria, 0, 0)
+  for key in ["H", "a", "r", "d", "!", "space"] { tab.press(key) }
+  expect_title(tab, "Ha", alexandria)
+}
+
+test "a paste is cut to the room that there is" {
+  (selected, pasted, let_in) =
+    each((0, "Hard! ", "Ha"), (0, "🦚🦚🦚", "🦚🦚"), (8, "A very hard puzzle", "A very har"))
+  tab = select_in(alexandria, 0, selected)
+  tab.paste("Title", pasted)
+  expect_title(tab, let_in, alexandria[selected..])
+}
