@@ -40,3 +40,24 @@ test "a paste is cut to the room that there is" {
   tab.paste("Title", pasted)
   expect_title(tab, let_in, alexandria[selected..])
 }
+
+type Letter = Int where 0 <= it <= 3
+type Letters = List<Letter> where it.size <= 5
+type Spare = Int where 0 <= it <= 3
+
+const letters: List<Text> = ["a", "é", "天", "🦚"]
+
+fn spelled(word: Letters) -> Text { word.map(letter => copy letters[letter]).join("") }
+
+// The title is `start`, `selected` and an end that leaves room for `spare` more characters.
+test "whatever goes in, and wherever, the rest of the title stays" (
+  start: Letters,
+  selected: Letters,
+  added: Letters,
+  spare: Spare,
+) {
+  end: Text = "é🦚z".repeat(14).first_chars(40 - spare - start.size - selected.size)
+  tab = select_in(spelled(start) + spelled(selected) + end, start.size, selected.size)
+  tab.paste("Title", "+{spelled(added)}")
+  expect_title(tab, spelled(start) + "+{spelled(added)}".first_chars(spare + selected.size), end)
+}
