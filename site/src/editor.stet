@@ -92,25 +92,43 @@ view Desk(draft: Draft) {
 view TitleField(title: Str, on.change: Title) {
   var typed: Text = title
 
+  // It's where the latest edit left the caret, which is just after whatever went in.
+  var caret = 0
+
   task follow_title {
     restart on title
 
     @typed = title
   }
 
+  fn fits() -> Bool { @typed.char_count() <= longest_title }
+
   fn save() {
-    @typed = @typed.first_chars(longest_title)
+    if not fits() {
+      after = @typed[@caret..].first_chars(longest_title)
+      before = @typed[..@caret].first_chars(longest_title - after.char_count())
+      Window.place_caret("title", before)
+      @typed = before + after
+    }
+
     on.change(@typed)
   }
 
   <label>
     "Title"
     <input
+      id="title"
       dir="auto"
       autocomplete="off"
       placeholder="Untitled"
       value={edit @typed}
-      on.input={save()}
+      on.input={
+        @caret = event.selection?.1 else @typed.size
+
+        // An input method's word is only cut once it's finished, since that would interrupt it.
+        if fits() or not event.is_composing { save() }
+      }
+      on.compositionend={if not fits() { save() }}
     />
   </label>
 }

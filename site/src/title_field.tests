@@ -1,6 +1,8 @@
 // Typing and pasting into a title that has little room left.
+import json
 import test_tabs { BrowserTab }
-import ./editing { edit_copy_of }
+import ./editing { open_muted }
+import ./spelling { drafted }
 
 with test_tabs
 
@@ -8,9 +10,10 @@ const alexandria = "A puzzle for my dear friend Alexandria"
 
 // It selects `count` characters, after the first `skipped`.
 fn select_in(title: Str, skipped: Int, count: Int) -> BrowserTab {
-  tab = edit_copy_of(1)
-  tab.type("Title", title)
-  tab.press("home")
+  tab = open_muted()
+  tab.store(:local, "draft", json.encode(drafted("solid g2 | jar 1x2 b4", title: title)))
+  tab.click("Make an order")
+  tab.press_in("Title", "home")
   for _ in 0..skipped { tab.press("right") }
   for _ in 0..count { tab.press("shift+right") }
   tab
