@@ -151,3 +151,22 @@ test "no fleck lies on a number, all the way through any order, or in the help" 
   tab.click("How to play")
   expect_clear_numbers(tab, within: ".help")
 }
+
+// A feather that's turned has a box that's wider than its eye, but two of them stand upright.
+fn expect_readable_feathers(tab: BrowserTab, width: Int, height: Int) {
+  expect (tab.bounding_boxes(css(".eye")).map(box => box.width).min() else 0.0) >= 20.0
+  for box in tab.bounding_boxes(css(".stage, .controls button")) {
+    expect box.x >= 0.0 and box.x + box.width <= F64(width)
+    expect box.y >= 0.0 and box.y + box.height <= F64(height)
+  }
+}
+
+test "the peacock can be read on a short laptop screen, under a made order's card or a day's" {
+  tab = open_window(1366, 625)
+  for label in ["Order 2", "Make an order"] { tab.click(label) }
+  tab.type("Title", "A puzzle for my dear friend Alexandria")
+  for label in ["Play it", "Copy link"] { tab.click(label) }
+  expect_readable_feathers(tab, 1366, 625)
+  tab.click("Today's order")
+  expect_readable_feathers(tab, 1366, 625)
+}
