@@ -170,3 +170,29 @@ test "the peacock can be read on a short laptop screen, under a made order's car
   tab.click("Today's order")
   expect_readable_feathers(tab, 1366, 625)
 }
+
+// A link's title may have line breaks, or the widest characters that there are.
+test "any order leaves the peacock readable, and the mortar in sight even when scrolled to it" {
+  set_time_limit(240s)
+  (width, height) = each((1366, 625), (1366, 720), (1920, 625), (2560, 1300))
+  tab = open_window(width, height)
+  for order in 1..=orders.size {
+    tab.click("Order {order}")
+    expect_readable_feathers(tab, width, height)
+  }
+
+  tab.click("Today's order")
+  expect_readable_feathers(tab, width, height)
+  for title in ["", "W".repeat(40), "🦚".repeat(40), "﷽".repeat(40), "a\n".repeat(20)] {
+    tab.visit(link_to("solid g2 | jar 1x2 b4", title: title))
+    tab.click("Copy link")
+    expect_readable_feathers(tab, width, height)
+    tab.scroll_by(css(".controls"), 0.0, 2000.0)
+    wait(1s)
+    expect_readable_feathers(tab, width, height)
+    peacock = tab.bounding_box(css("figure"))
+    expect peacock.y + peacock.height <= F64(height)
+    tab.scroll_by(css(".controls"), 0.0, -2000.0)
+    wait(1s)
+  }
+}
