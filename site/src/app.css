@@ -1,16 +1,16 @@
+/* The peacock's row keeps its eyes 20px across. If the card leaves less, the page scrolls. */
 .workshop {
+  --screen: clamp(640px, 100dvh, 1000px);
   display: grid;
   grid-template:
     "header header" auto
     "stage order" auto
     "stage controls" auto
-    "stage painting" minmax(0, 1fr)
+    "stage painting" minmax(280px, 1fr)
     / minmax(0, 1fr) 390px;
   gap: 14px 22px;
   max-width: 1320px;
-  height: 100dvh;
-  min-height: 640px;
-  max-height: 1000px;
+  min-height: var(--screen);
   margin: auto;
   padding: 14px 24px 22px;
 }
@@ -69,12 +69,20 @@ dd { margin: 0; font-size: 1.5rem; font-weight: 700; font-variant-numeric: linin
 .verdict p { margin: 0; }
 .verdict button { flex: none; min-height: 44px; }
 
+@media (width > 860px) {
+  /* The header and the margins take 83px. The mortar has the rest, and stays as the page scrolls. */
+  .stage { position: sticky; top: 14px; height: calc(var(--screen) - 83px); }
+  .workshop > :global(figure) { contain: size; }
+
+  /* A link's title may have any number of lines, which mustn't push the controls out of sight. */
+  .made h2 { max-height: 4.2lh; overflow-y: auto; line-height: 1.25; }
+}
+
 @media (max-width: 860px) {
   .workshop {
     grid-template: "header" "order" "stage" "controls" "painting" / minmax(0, 1fr);
     gap: 10px;
-    height: auto;
-    max-height: none;
+    min-height: 640px;
     padding: 8px 8px 20px;
   }
 
