@@ -111,6 +111,14 @@ def a_thousand_orders_are_listed(profile, address):
             tab.run("document.querySelector('.editor header button').click()")
             tab.expect(".my-orders li:nth-child(1000) small", "Par 1")
 
+        with within(2, tab, "Removing one"):
+            tab.run("document.querySelector('.my-orders li .ghost').click()")
+            tab.expect(".my-orders li:nth-child(1000) small", None)
+
+        with within(2, tab, "Putting it back"):
+            tab.run("document.querySelector('.my-orders header button').click()")
+            tab.expect(".my-orders li:nth-child(1000) small", "Par 1")
+
 
 if __name__ == "__main__":
     run_checks(
