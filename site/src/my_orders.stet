@@ -37,7 +37,9 @@ pub view MyOrders() {
       </p>
     } else {
       <ul class="list">
-        for listing in saved_shelf.listings key listing.draft.key() { <Entry listing={listing} on.remove={remove(listing)}/> }
+        for listing in saved_shelf.listings key listing.draft.key() {
+          <Entry listing={listing} on.remove={remove(listing)}/>
+        }
       </ul>
     }
     <footer><button class="primary" on.click={panel.close()}>"Back to the mortar"</button></footer>

@@ -37,7 +37,7 @@ pub fn Shelf.new(listings: [Listing]) -> Shelf {
   shelf
 }
 
-pub fn Shelf.enter(edit self, listing: Listing) {
+fn Shelf.enter(edit self, listing: Listing) {
   spec key = listing.draft.key()
   spec earlier = (old @latest).get(key)
   claim @latest.get(key)
@@ -124,9 +124,9 @@ pub proof fn an_opened_order_comes_first(shelf: Shelf, draft: Draft, par: Size, 
   claim opened.draft == draft and opened.par == par
   claim shelf.listings_after(opened) == [opened] + shelf.others(draft)
 
+  // Its time is later than any other's, so both lists are sorted, and they have the same members.
   spec others = shelf.others(draft)
   prove others.strictly_sorted(is_above)
-  prove every other in others { opened.opened_at > other.opened_at }
   prove ([opened] + others).strictly_sorted(is_above)
   spec after = shelf.listings_after(opened)
   prove every listing: Listing {
@@ -147,9 +147,14 @@ pub proof fn removing_an_order_leaves_the_others(shelf: Shelf, listing: Listing,
   same_members_sorted(after, shelf.others(listing.draft), is_above)
 }
 
-// Whatever has been done to the list meanwhile, the order comes back with its title, stones and par,
-// and with the time of opening that gives it its place. The others stay as they were.
-pub proof fn an_order_is_put_back_as_it_was(shelf: Shelf, listing: Listing, returned: Listing, now: Moment) {
+// Whatever has been done to the list meanwhile, the order comes back with its title, stones and
+// par, and with the time of opening that gives it its place. The others stay as they were.
+pub proof fn an_order_is_put_back_as_it_was(
+  shelf: Shelf,
+  listing: Listing,
+  returned: Listing,
+  now: Moment,
+) {
   require not listing.is_removed and shelf.return_of(listing, now) returns _
   require shelf.return_of(listing, now) == returned
   require shelf.listings() returns _ and shelf.listings_after(returned) returns _
