@@ -3,7 +3,7 @@
 import sys
 
 sys.dont_write_bytecode = True
-from killed_browser import doomed_tab, expect_draft, fill_in, run_checks, wait_for
+from driver import doomed_tab, expect_draft, fill_in, run_checks, wait_for
 
 TITLE = "A puzzle for my dear friend Alexandria"
 

@@ -6,7 +6,7 @@ import json
 import sys
 
 sys.dont_write_bytecode = True
-from killed_browser import doomed_tab, run_checks
+from driver import doomed_tab, run_checks
 
 MOST_POSITIONS = (
     "solid 1 1 3 4 | pail 3 17 19 14 | pail 5 18 18 18 | pail 2 18 13 11 8 | jar 3 5 15 9 15 15"

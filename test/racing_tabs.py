@@ -5,7 +5,7 @@ import sys
 import time
 
 sys.dont_write_bytecode = True
-from killed_browser import Tab, doomed_tab, open_day, run_checks
+from driver import Tab, doomed_tab, open_day, run_checks
 
 LINKS = {
     "A First Pinch": "#AfWaeuKvbimaLf4nnrWG6HXEWpFs.2",
