@@ -1,7 +1,7 @@
 import ./appraisal { order_from }
 import ./orders { orders }
 import ./search { explore }
-import ./spelling { drafted }
+import ./test_helpers/spelling { drafted }
 
 type Row = Int where 0 <= it <= 4
 type OrderIndex = Int where 0 <= it < 18

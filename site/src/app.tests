@@ -1,5 +1,5 @@
 import test_tabs { css, open_tab, role, wait }
-import ./playing { caption, jars, press_rows, scores, stack, stones, verdict }
+import ./test_helpers/playing { caption, jars, press_rows, scores, stack, stones, verdict }
 
 with test_tabs
 

@@ -3,7 +3,7 @@ import ./draft { Draft }
 import ./lump { Color, Lump }
 import ./mortar { Mortar }
 import ./orders { orders }
-import ./spelling { drafted }
+import ./test_helpers/spelling { drafted }
 
 fn appraised(columns: Str) -> Appraisal { appraise(drafted(columns).stones) }
 

@@ -1,5 +1,5 @@
 import time { Date }
-import ./spelling { drafted }
+import ./test_helpers/spelling { drafted }
 
 fn older(text: Str) -> Bookmark {
   json.try_decode<Bookmark>(text) else panic("it's a bookmark")

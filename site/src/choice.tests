@@ -1,7 +1,7 @@
 // Going from one market day to another. Tests begin at 09:00 UTC on 9 January 2027.
 import clock { FakeClock }
 import test_tabs { BrowserTab, css, open_blank_tab, wait }
-import ./playing { card, press_rows, scores, verdict }
+import ./test_helpers/playing { card, press_rows, scores, verdict }
 
 with test_tabs, Clock = FakeClock { ms: 1_799_485_200_000 }
 

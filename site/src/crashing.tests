@@ -1,9 +1,9 @@
 // A crash takes local storage back to what had reached the disk.
 import json
 import test_tabs { css, wait }
-import ./editing { link_a, link_b, listed, open_muted, show_list, sketched }
-import ./playing { local_storage, put_back }
-import ./spelling { drafted }
+import ./test_helpers/editing { link_a, link_b, listed, open_muted, show_list, sketched }
+import ./test_helpers/playing { local_storage, put_back }
+import ./test_helpers/spelling { drafted }
 
 with test_tabs
 

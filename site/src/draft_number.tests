@@ -1,6 +1,6 @@
 import ./draft { Draft, Title }
 import ./numeral { with_list }
-import ./spelling { drafted }
+import ./test_helpers/spelling { drafted }
 import ./title_number
 
 test "the least column and the greatest have the first digit and the last" {

@@ -1,6 +1,6 @@
 import test_tabs { BrowserTab, css, open_blank_tab }
-import ./editing { appraisal, edit_copy_of, open_muted, set_field, sketched }
-import ./playing { card, link_to }
+import ./test_helpers/editing { appraisal, edit_copy_of, open_muted, set_field, sketched }
+import ./test_helpers/playing { card, link_to }
 
 with test_tabs
 

@@ -1,8 +1,8 @@
 import test_tabs { BrowserTab, css, open_tab, wait }
 import ./commands { commands }
 import ./orders { orders }
-import ./playing { caption, local_storage, put_back, scores, stack }
-import ./solving { route_for }
+import ./test_helpers/playing { caption, local_storage, put_back, scores, stack }
+import ./test_helpers/solving { route_for }
 
 type Row = Int where 0 <= it <= 2
 type Place = Int where 0 <= it <= 2

@@ -4,8 +4,8 @@ import test_tabs { BrowserTab, css, open_blank_tab, wait }
 import time { Date }
 import ./choice { Choice }
 import ./orders { orders }
-import ./playing { caption, card, link_to, stack }
-import ./solving { route_for }
+import ./test_helpers/playing { caption, card, link_to, stack }
+import ./test_helpers/solving { route_for }
 
 with test_tabs
 

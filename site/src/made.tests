@@ -1,8 +1,8 @@
 // Playing an order that a player made.
 import json
 import test_tabs { BrowserTab, css, open_blank_tab, open_tab }
-import ./playing { caption, press_rows, scores, verdict }
-import ./spelling { drafted }
+import ./test_helpers/playing { caption, press_rows, scores, verdict }
+import ./test_helpers/spelling { drafted }
 
 with test_tabs
 

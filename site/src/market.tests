@@ -3,8 +3,8 @@ import sha256
 import ./appraisal { appraise }
 import ./draft { Draft }
 import ./search { search_limit }
-import ./solving { can_fill_within, route_for }
-import ./spelling { spelled }
+import ./test_helpers/solving { can_fill_within, route_for }
+import ./test_helpers/spelling { spelled }
 
 fn day(text: Str) -> Date { Date.parse(text) else panic("{text} isn't a date") }
 

@@ -1,6 +1,8 @@
 import test_tabs { BrowserTab, css, wait }
-import ./editing { copied_address, edit_copy_of, listed, open_muted, set_field, show_list }
-import ./playing { card, link_to, press_rows, verdict }
+import ./test_helpers/editing {
+  copied_address, edit_copy_of, listed, open_muted, set_field, show_list,
+}
+import ./test_helpers/playing { card, link_to, press_rows, verdict }
 
 with test_tabs
 

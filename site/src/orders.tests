@@ -1,6 +1,6 @@
 import ./search { explore, search_limit, shortest_route }
-import ./solving { can_fill_within, route_for }
-import ./spelling { spelled }
+import ./test_helpers/solving { can_fill_within, route_for }
+import ./test_helpers/spelling { spelled }
 
 test "each order can be filled at its par, and in no fewer presses" {
   order = orders[each(0..orders.size)]

@@ -1,8 +1,8 @@
 import test_tabs { BrowserTab, css, open_blank_tab, open_tab, wait }
 import time
 import ./market
-import ./playing { caption, jars, press_rows, scores, stack, verdict }
-import ./solving { route_for }
+import ./test_helpers/playing { caption, jars, press_rows, scores, stack, verdict }
+import ./test_helpers/solving { route_for }
 
 with test_tabs
 

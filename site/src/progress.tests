@@ -1,6 +1,6 @@
 import test_tabs { css, wait }
-import ./editing { open_muted }
-import ./playing { card, local_storage, put_back }
+import ./test_helpers/editing { open_muted }
+import ./test_helpers/playing { card, local_storage, put_back }
 
 with test_tabs
 

@@ -1,7 +1,7 @@
 // Two tabs that act at the same moment, before either has heard of the other's save.
 import test_tabs { BrowserTab, css }
-import ./editing { listed, open_muted, show_list }
-import ./playing { link_to, local_storage, put_back, scores }
+import ./test_helpers/editing { listed, open_muted, show_list }
+import ./test_helpers/playing { link_to, local_storage, put_back, scores }
 
 with test_tabs
 

@@ -1,6 +1,6 @@
 import ./appraisal { order_from }
-import ./solving { route_for }
-import ./spelling { drafted }
+import ./test_helpers/solving { route_for }
+import ./test_helpers/spelling { drafted }
 
 fn at_par(index: Size) -> Attempt {
   Attempt.resumed(orders[index], route_for(orders[index].mortar()))

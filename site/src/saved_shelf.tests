@@ -1,7 +1,7 @@
 import test_tabs { BrowserTab, css, open_blank_tab }
-import ./editing { appraisal, link_a, listed, open_muted, show_list }
+import ./test_helpers/editing { appraisal, link_a, listed, open_muted, show_list }
 import ./orders { orders }
-import ./playing { card }
+import ./test_helpers/playing { card }
 
 with test_tabs
 

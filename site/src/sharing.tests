@@ -1,6 +1,6 @@
 import test_tabs { BrowserTab, css, open_blank_tab, open_tab }
-import ./editing { appraisal, copied_address, open_muted, set_field }
-import ./playing { card, link_to, long_link_to, press_rows, verdict }
+import ./test_helpers/editing { appraisal, copied_address, open_muted, set_field }
+import ./test_helpers/playing { card, link_to, long_link_to, press_rows, verdict }
 
 with test_tabs
 

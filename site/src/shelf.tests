@@ -1,4 +1,4 @@
-import ./spelling { drafted }
+import ./test_helpers/spelling { drafted }
 
 fn listing(title: Str, wanted: Int, at: Stamp) -> Listing {
   draft = drafted("solid g3 | jar {wanted}x3 b19", title: title)

@@ -1,11 +1,11 @@
 // Sending an order by a short link, and what becomes of those that were sent by a long one.
 import json
 import test_tabs { BrowserTab, css, open_blank_tab }
-import ./editing {
+import ./test_helpers/editing {
   appraisal, copied_address, edit_copy_of, listed, open_muted, set_field, show_list,
 }
-import ./playing { card, is_short, press_rows, verdict }
-import ./spelling { drafted }
+import ./test_helpers/playing { card, is_short, press_rows, verdict }
+import ./test_helpers/spelling { drafted }
 
 with test_tabs
 

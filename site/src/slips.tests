@@ -1,10 +1,10 @@
 // Taking back "Copy the open order" and "Remove".
 import test_tabs { BrowserTab, css, open_blank_tab, wait }
-import ./editing {
+import ./test_helpers/editing {
   appraisal, edit_copy_of, link_a, link_b, link_c, listed, open_muted, set_field, show_list,
   sketched,
 }
-import ./playing { card, link_to }
+import ./test_helpers/playing { card, link_to }
 
 with test_tabs
 

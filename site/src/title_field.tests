@@ -1,8 +1,8 @@
 // Typing and pasting into a title that has little room left.
 import json
 import test_tabs { BrowserTab }
-import ./editing { open_muted }
-import ./spelling { drafted }
+import ./test_helpers/editing { open_muted }
+import ./test_helpers/spelling { drafted }
 
 with test_tabs
 

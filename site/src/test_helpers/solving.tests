@@ -1,6 +1,6 @@
 // Two ways to solve an order, for tests.
-import ./mortar { Mortar }
-import ./search { shortest_route }
+import ../mortar { Mortar }
+import ../search { shortest_route }
 
 pub fn route_for(mortar: Mortar) -> List<Size> {
   :route(rows) = shortest_route(mortar) else panic("the search found no route")

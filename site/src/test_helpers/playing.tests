@@ -2,7 +2,7 @@
 import bytes
 import codec
 import test_tabs { BrowserTab, css, wait }
-import ./link
+import ../link
 import ./spelling { drafted }
 
 // Rows are numbered from 1, as they are on the page. It waits for the pieces to land.

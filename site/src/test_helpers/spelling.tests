@@ -1,8 +1,8 @@
 // Writes an order out in one line, so that a test can say just which one it means.
-import ./column { Column, Floor }
-import ./draft { Draft, DraftColumn }
-import ./lump { Lump, blue, gray }
-import ./orders { Order }
+import ../column { Column, Floor }
+import ../draft { Draft, DraftColumn }
+import ../lump { Lump, blue, gray }
+import ../orders { Order }
 
 // A blue 9 is "b9", and "jar 4x3" wants four blue 3s. Each stack runs from the bottom up.
 pub fn spelled(order: Order) -> Text {
