@@ -1,15 +1,13 @@
 // Going from one market day to another. Tests begin at 09:00 UTC on 9 January 2027.
 import clock { FakeClock }
-import test_tabs { BrowserTab, css, open_blank_tab, wait }
+import test_tabs { BrowserTab, css, wait }
+import ./test_helpers/opening { open_muted }
 import ./test_helpers/playing { card, press_rows, scores, verdict }
 
 with test_tabs, Clock = FakeClock { ms: 1_799_485_200_000 }
 
 fn open_todays_order(zone: Str = "UTC") -> BrowserTab {
-  tab = open_blank_tab()
-  tab.set_time_zone(zone)
-  tab.store(:local, "muted", "true")
-  tab.visit("/")
+  tab = open_muted(zone: zone)
   tab.click("Today's order")
   tab
 }

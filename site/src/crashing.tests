@@ -1,9 +1,10 @@
 // A crash takes local storage back to what had reached the disk.
 import json
 import test_tabs { css, wait }
-import ./test_helpers/editing { link_a, link_b, listed, open_muted, show_list, sketched }
-import ./test_helpers/playing { local_storage, put_back }
+import ./test_helpers/editing { listed, show_list, sketched }
+import ./test_helpers/opening { link_a, link_b, open_muted }
 import ./test_helpers/spelling { drafted }
+import ./test_helpers/storing { local_storage, roll_back_storage }
 
 with test_tabs
 
@@ -70,7 +71,7 @@ test "no crash loses a change to the draft or the list" (events: Events, has_old
       :flush => on_disk = local_storage(tab)
       :crash => {
         wait(2s)
-        put_back(tab, on_disk, is_heard: false)
+        roll_back_storage(tab, on_disk, is_heard: false)
         for other in tabs { other.reload() }
       }
     }

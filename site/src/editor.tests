@@ -1,6 +1,7 @@
 import test_tabs { BrowserTab, css, open_blank_tab }
-import ./test_helpers/editing { appraisal, edit_copy_of, open_muted, set_field, sketched }
-import ./test_helpers/playing { card, link_to }
+import ./test_helpers/editing { appraisal, edit_copy_of, set_field, sketched }
+import ./test_helpers/opening { link_to, open_muted }
+import ./test_helpers/playing { card }
 
 with test_tabs
 

@@ -1,8 +1,9 @@
 import test_tabs { BrowserTab, css, open_tab, wait }
 import ./commands { commands }
 import ./orders { orders }
-import ./test_helpers/playing { caption, local_storage, put_back, scores, stack }
+import ./test_helpers/playing { caption, scores, stack }
 import ./test_helpers/solving { route_for }
+import ./test_helpers/storing { local_storage, roll_back_storage }
 
 type Row = Int where 0 <= it <= 2
 type Place = Int where 0 <= it <= 2
@@ -149,9 +150,9 @@ test "no crash, second tab or older version loses a best" (events: Events) with 
         tab.store(:local, "record", "\{\"fewest\":\{\"{orders[place].title}\":{rows.size}\}\}")
       }
       :local_storage_reaches_disk => on_disk = local_storage(tab)
-      :race => put_back(tab, on_disk, is_heard: true)
+      :race => roll_back_storage(tab, on_disk, is_heard: true)
       :crash => {
-        put_back(tab, on_disk, is_heard: false)
+        roll_back_storage(tab, on_disk, is_heard: false)
         for other in tabs { other.reload() }
       }
     }

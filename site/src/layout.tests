@@ -1,24 +1,17 @@
 // Where things end up on the screen, as Chromium lays them out.
 import json
-import test_tabs { BrowserTab, css, open_blank_tab, wait }
+import test_tabs { BrowserTab, css, wait }
 import time { Date }
 import ./choice { Choice }
 import ./orders { orders }
-import ./test_helpers/playing { caption, card, link_to, stack }
+import ./test_helpers/opening { link_to, open_muted }
+import ./test_helpers/playing { caption, card, stack }
 import ./test_helpers/solving { route_for }
 
 with test_tabs
 
 // The two sizes at which a verdict has to be seen without scrolling.
 fn each_window() -> (Int, Int) { each((1280, 800), (390, 760)) }
-
-fn open_window(width: Int, height: Int) -> BrowserTab {
-  tab = open_blank_tab()
-  tab.resize(width, height)
-  tab.store(:local, "muted", "true")
-  tab.visit("/")
-  tab
-}
 
 fn expect_a_clear_verdict(tab: BrowserTab, width: Int, height: Int) {
   verdict = tab.bounding_box(css(".verdict"))
@@ -32,7 +25,7 @@ fn expect_a_clear_verdict(tab: BrowserTab, width: Int, height: Int) {
 
 test "the verdict leaves all twenty of the last order's stones in sight" {
   (width, height) = each_window()
-  tab = open_window(width, height)
+  tab = open_muted(window: (width, height))
   tab.click("Order 18")
   for row in [3, 3, 1, 2, 1, 4, 4, 4] { tab.press("{row}") }
   wait(2s)
@@ -54,7 +47,7 @@ fn market(day: Str) -> Choice { :market(Date.parse(day) else panic("{day} isn't 
 test "every filled order's verdict is on the screen, and covers nothing" {
   set_time_limit(240s)
   (width, height) = each_window()
-  tab = open_window(width, height)
+  tab = open_muted(window: (width, height))
   bests = Map.of(orders, order => (copy order.title, order.par))
   tab.store(:local, "record", "\{\"fewest\":{json.encode(bests)}\}")
   feathers = List.filled_by(orders.size, index => Choice.feather(index))
@@ -67,7 +60,7 @@ test "every filled order's verdict is on the screen, and covers nothing" {
 test "a spoiled or stuck order's verdict covers nothing, not even a hint" {
   set_time_limit(120s)
   (width, height) = each_window()
-  tab = open_window(width, height)
+  tab = open_muted(window: (width, height))
   endings: List<(Choice, List<Size>)> = [
     (:feather(1), [1, 1, 1, 1, 1, 0]),
     (:feather(2), [0, 0, 0]),
@@ -85,7 +78,7 @@ test "a spoiled or stuck order's verdict covers nothing, not even a hint" {
 
 test "a made order's verdict is on the screen and covers nothing, even under the longest title" {
   (width, height) = each_window()
-  tab = open_window(width, height)
+  tab = open_muted(window: (width, height))
   tab.visit(link_to("solid g4 g4 g4 g4 | jar 1x3 b19 b15 b6 b6", title: "W".repeat(40)))
   for row in [1, 3, 4, 2, 3, 4] { tab.press("{row}") }
   wait(2s)
@@ -100,7 +93,7 @@ test "a made order's verdict is on the screen and covers nothing, even under the
 
 test "the titles in My orders line up on the left, and each entry says that it opens" {
   (width, height) = each_window()
-  tab = open_window(width, height)
+  tab = open_muted(window: (width, height))
   for order in [1, 2, 18] {
     for label in ["Order {order}", "Make an order", "Copy the open order", "Play it"] {
       tab.click(label)
@@ -125,7 +118,7 @@ fn expect_clear_numbers(tab: BrowserTab, within: Str = ".stage") {
 }
 
 test "no fleck lies on the 2+11 that the last order forecasts" {
-  tab = open_window(1280, 800)
+  tab = open_muted(window: (1280, 800))
   tab.click("Order 18")
   tab.hover("Press row 3")
   expect stack(tab, 2).last() == "2+11"
@@ -135,7 +128,7 @@ test "no fleck lies on the 2+11 that the last order forecasts" {
 // Between them, these have stones of every width, in heaps that are low and tall.
 test "no fleck lies on a number, all the way through any order, or in the help" {
   set_time_limit(240s)
-  tab = open_window(1280, 800)
+  tab = open_muted(window: (1280, 800))
   tab.set_reduced_motion(true)
   for index, order in orders {
     tab.click("Order {index + 1}")
@@ -162,7 +155,7 @@ fn expect_readable_feathers(tab: BrowserTab, width: Int, height: Int) {
 }
 
 test "the peacock can be read on a short laptop screen, under a made order's card or a day's" {
-  tab = open_window(1366, 625)
+  tab = open_muted(window: (1366, 625))
   for label in ["Order 2", "Make an order"] { tab.click(label) }
   tab.type("Title", "A puzzle for my dear friend Alexandria")
   for label in ["Play it", "Copy link"] { tab.click(label) }
@@ -175,7 +168,7 @@ test "the peacock can be read on a short laptop screen, under a made order's car
 test "any order leaves the peacock readable, and the mortar in sight even when scrolled to it" {
   set_time_limit(240s)
   (width, height) = each((1366, 625), (1366, 720), (1920, 625), (2560, 1300))
-  tab = open_window(width, height)
+  tab = open_muted(window: (width, height))
   for order in 1..=orders.size {
     tab.click("Order {order}")
     expect_readable_feathers(tab, width, height)

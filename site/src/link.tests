@@ -2,7 +2,7 @@ import bytes { Bytes }
 import ./column { Floor }
 import ./draft { Title }
 import ./lump { Lump, blue, gray }
-import ./test_helpers/playing { is_short }
+import ./test_helpers/opening { is_short }
 import ./test_helpers/spelling { drafted }
 
 const largest = "solid g1 b19 g19 b1 | pail 2 b3 b4 g5 g6 | pail 5 g7 b8 g9 b10 | jar 1x2 b11 b12 g13 g14 | jar 5x5 b15 g16 b17 g18"

@@ -1,8 +1,7 @@
 import test_tabs { BrowserTab, css, wait }
-import ./test_helpers/editing {
-  copied_address, edit_copy_of, listed, open_muted, set_field, show_list,
-}
-import ./test_helpers/playing { card, link_to, press_rows, verdict }
+import ./test_helpers/editing { copied_address, edit_copy_of, listed, set_field, show_list }
+import ./test_helpers/opening { link_to, open_muted }
+import ./test_helpers/playing { card, press_rows, verdict }
 
 with test_tabs
 

@@ -1,6 +1,7 @@
 import test_tabs { css, wait }
-import ./test_helpers/editing { open_muted }
-import ./test_helpers/playing { card, local_storage, put_back }
+import ./test_helpers/opening { open_muted }
+import ./test_helpers/playing { card }
+import ./test_helpers/storing { local_storage, roll_back_storage }
 
 with test_tabs
 
@@ -31,7 +32,7 @@ test "opening a filled order doesn't take a move that another tab has just made 
   undone = first.stored(:local, "played/feather:0")
 
   // The second tab opens the order before it has heard of the Undo, and saves after it.
-  put_back(first, filled, is_heard: true)
+  roll_back_storage(first, filled, is_heard: true)
   second.click("Order 1")
   expect card(second) == "A First Pinch, 0, 2, 2"
   expect second.stored(:local, "played/feather:0") == (filled.get("played/feather:0") else none)

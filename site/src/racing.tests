@@ -1,7 +1,9 @@
 // Two tabs that act at the same moment, before either has heard of the other's save.
 import test_tabs { BrowserTab, css }
-import ./test_helpers/editing { listed, open_muted, show_list }
-import ./test_helpers/playing { link_to, local_storage, put_back, scores }
+import ./test_helpers/editing { listed, show_list }
+import ./test_helpers/opening { link_to, open_muted }
+import ./test_helpers/playing { scores }
+import ./test_helpers/storing { local_storage, roll_back_storage }
 
 with test_tabs
 
@@ -9,7 +11,7 @@ with test_tabs
 fn hold_back(tab: BrowserTab, before: Map<Text, Text?>) -> Map<Text, Text?> {
   var written = local_storage(tab)
   written.retain((key, text) => text != (before.get(key) else none))
-  put_back(tab, before, is_heard: true)
+  roll_back_storage(tab, before, is_heard: true)
   written
 }
 

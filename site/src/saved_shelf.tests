@@ -1,6 +1,7 @@
-import test_tabs { BrowserTab, css, open_blank_tab }
-import ./test_helpers/editing { appraisal, link_a, listed, open_muted, show_list }
+import test_tabs { BrowserTab, css }
 import ./orders { orders }
+import ./test_helpers/editing { appraisal, listed, show_list }
+import ./test_helpers/opening { link_a, open_muted }
 import ./test_helpers/playing { card }
 
 with test_tabs
@@ -8,36 +9,31 @@ with test_tabs
 // The version before the list had times saved this after two links were opened, the second was
 // pressed twice, order 5 was pressed once, and a copy of that was titled in the editor.
 fn open_earlier_save() -> BrowserTab {
-  tab = open_blank_tab()
-  tab.store(:local, "muted", "true")
-  tab.store(
-    :local,
-    "bookmark",
-    `{"choice":{"feather":4},"presses":[0],"set_aside":[],"made_presses":{"made:`
-      + `ogIEfPq0owImX_z6wAAJBcAACQLAAAkHwLTLowImX_z6wDZ3CMA2dwXANncKwn9jAwM":[0,2]}}`,
-  )
-  tab.store(
-    :local,
-    "shelf",
-    `{"listings":[{"draft":{"title":"What Is Left","stones":[{"floor":"solid","lumps":[`
-      + `{"size":5,"color":"gray"},{"size":2,"color":"gray"},{"size":7,"color":"gray"}]},`
-      + `{"floor":{"jar":[3,3]},"lumps":[{"size":8,"color":"blue"},{"size":5,"color":"blue"},`
-      + `{"size":10,"color":"blue"}]}]},"par":3},`
-      + `{"draft":{"title":"A First Pinch","stones":[{"floor":"solid","lumps":[`
-      + `{"size":3,"color":"gray"},{"size":4,"color":"gray"},{"size":3,"color":"gray"}]},`
-      + `{"floor":{"jar":[3,3]},"lumps":[{"size":9,"color":"blue"},{"size":7,"color":"blue"},`
-      + `{"size":6,"color":"blue"}]}]},"par":2}]}`,
-  )
-  tab.store(
-    :local,
-    "draft",
-    `{"title":"Kept","stones":[{"floor":"solid","lumps":[{"size":3,"color":"gray"},`
-      + `{"size":2,"color":"gray"},{"size":6,"color":"gray"},{"size":8,"color":"gray"}]},`
-      + `{"floor":{"jar":[2,4]},"lumps":[{"size":7,"color":"blue"},{"size":9,"color":"gray"},`
-      + `{"size":10,"color":"blue"},{"size":13,"color":"blue"}]}]}`,
-  )
-  tab.visit("/")
-  tab
+  open_muted(saved: [
+    (
+      "bookmark",
+      `{"choice":{"feather":4},"presses":[0],"set_aside":[],"made_presses":{"made:`
+        + `ogIEfPq0owImX_z6wAAJBcAACQLAAAkHwLTLowImX_z6wDZ3CMA2dwXANncKwn9jAwM":[0,2]}}`,
+    ),
+    (
+      "shelf",
+      `{"listings":[{"draft":{"title":"What Is Left","stones":[{"floor":"solid","lumps":[`
+        + `{"size":5,"color":"gray"},{"size":2,"color":"gray"},{"size":7,"color":"gray"}]},`
+        + `{"floor":{"jar":[3,3]},"lumps":[{"size":8,"color":"blue"},{"size":5,"color":"blue"},`
+        + `{"size":10,"color":"blue"}]}]},"par":3},`
+        + `{"draft":{"title":"A First Pinch","stones":[{"floor":"solid","lumps":[`
+        + `{"size":3,"color":"gray"},{"size":4,"color":"gray"},{"size":3,"color":"gray"}]},`
+        + `{"floor":{"jar":[3,3]},"lumps":[{"size":9,"color":"blue"},{"size":7,"color":"blue"},`
+        + `{"size":6,"color":"blue"}]}]},"par":2}]}`,
+    ),
+    (
+      "draft",
+      `{"title":"Kept","stones":[{"floor":"solid","lumps":[{"size":3,"color":"gray"},`
+        + `{"size":2,"color":"gray"},{"size":6,"color":"gray"},{"size":8,"color":"gray"}]},`
+        + `{"floor":{"jar":[2,4]},"lumps":[{"size":7,"color":"blue"},{"size":9,"color":"gray"},`
+        + `{"size":10,"color":"blue"},{"size":13,"color":"blue"}]}]}`,
+    ),
+  ])
 }
 
 test "all that the last version saved is still there, and an order that's removed stays so" {

@@ -1,6 +1,8 @@
-import test_tabs { BrowserTab, css, open_blank_tab, open_tab }
-import ./test_helpers/editing { appraisal, copied_address, open_muted, set_field }
-import ./test_helpers/playing { card, link_to, long_link_to, press_rows, verdict }
+import test_tabs { css, open_blank_tab, open_tab }
+import ./test_helpers/editing { appraisal, copied_address, set_field }
+import ./test_helpers/opening { link_to, long_link_to, open_muted }
+import ./test_helpers/playing { card, press_rows, verdict }
+import ./test_helpers/storing { local_storage }
 
 with test_tabs
 
@@ -59,15 +61,11 @@ test "a reload stays on the latest order, and so does a link that's cut short" {
   expect card(tab) == "{zurich}, 2, 5" and not tab.is_visible(refusal)
 }
 
-fn stored(tab: BrowserTab) -> List<(Text, Text?)> {
-  tab.stored_keys(:local).map(key => (copy key, tab.stored(:local, key)))
-}
-
 test "a link that's unreadable, or that the editor wouldn't allow, changes nothing" {
   set_time_limit(120s)
   first = open_tab(link_to(stones, title: "Kept"))
   first.press("1")
-  before = stored(first)
+  before = local_storage(first)
   refused = [
     "solid g3 g4 g3 | pail 3 b9 b7 b6",
     "solid g3 g4 g3 | jar 3x3 b9 b3 b6",
@@ -84,7 +82,7 @@ test "a link that's unreadable, or that the editor wouldn't allow, changes nothi
 
   for link in links {
     tab = open_tab(link)
-    expect tab.is_visible(refusal) and card(tab) == "Kept, 1, 5" and stored(tab) == before
+    expect tab.is_visible(refusal) and card(tab) == "Kept, 1, 5" and local_storage(tab) == before
     tab.close()
   }
 }

@@ -1,10 +1,11 @@
 // Sending an order by a short link, and what becomes of those that were sent by a long one.
 import json
-import test_tabs { BrowserTab, css, open_blank_tab }
+import test_tabs { BrowserTab, css }
 import ./test_helpers/editing {
-  appraisal, copied_address, edit_copy_of, listed, open_muted, set_field, show_list,
+  appraisal, copied_address, edit_copy_of, listed, set_field, show_list,
 }
-import ./test_helpers/playing { card, is_short, press_rows, verdict }
+import ./test_helpers/opening { is_short, link_b, open_muted }
+import ./test_helpers/playing { card, press_rows, verdict }
 import ./test_helpers/spelling { drafted }
 
 with test_tabs
@@ -70,15 +71,14 @@ test "a title that no short link could hold is still sent whole" {
 }
 
 const long_link = "/#order=gmwtTddMV2hhdCBJcyBMZWZ0ogIEfPq0owImX_z6wAAJBcAACQLAAAkHwLTLowImX_z6wDZ3CMA2dwXANncKwn9jAwM.end"
-const short_link = "/#BB8FhC5kjXrQG0_QrohFctqdw3Q.2"
 
 test "a long link's order gives a short link, which shares its presses and its place in the list" {
   tab = open_muted(long_link)
   expect tab.is_visible("A painter's own order") and card(tab) == "What Is Left, 0, 3"
   press_rows(tab, [1, 3])
-  expect copy_short_link(tab) == short_link
+  expect copy_short_link(tab) == link_b
   tab.click("Order 3")
-  tab.visit(short_link)
+  tab.visit(link_b)
   expect card(tab) == "What Is Left, 2, 3"
   press_rows(tab, [2])
   expect verdict(tab)[0] == "A perfect grind"
@@ -90,30 +90,26 @@ test "a long link's order gives a short link, which shares its presses and its p
 // started over, pressed once and left for order 3.
 fn open_earlier_save() -> BrowserTab {
   key = "made:ogIEfPq0owImX_z6wAAJBcAACQLAAAkHwLTLowImX_z6wDZ3CMA2dwXANncKwn9jAwM"
-  tab = open_blank_tab()
-  tab.store(:local, "muted", "true")
-  tab.store(
-    :local,
-    "bookmark",
-    `{"choice":{"feather":2},"presses":[],"set_aside":[],"made_presses":{"` + key + `":[0]}}`,
-  )
-  tab.store(:local, "record", `{"fewest":{"` + key + `":4}}`)
-  tab.store(
-    :local,
-    "shelf",
-    `{"listings":[{"draft":{"title":"What Is Left","stones":[{"floor":"solid","lumps":[`
-      + `{"size":5,"color":"gray"},{"size":2,"color":"gray"},{"size":7,"color":"gray"}]},`
-      + `{"floor":{"jar":[3,3]},"lumps":[{"size":8,"color":"blue"},{"size":5,"color":"blue"},`
-      + `{"size":10,"color":"blue"}]}]},"par":3}]}`,
-  )
-  tab.visit("/")
-  tab
+  open_muted(saved: [
+    (
+      "bookmark",
+      `{"choice":{"feather":2},"presses":[],"set_aside":[],"made_presses":{"` + key + `":[0]}}`,
+    ),
+    ("record", `{"fewest":{"` + key + `":4}}`),
+    (
+      "shelf",
+      `{"listings":[{"draft":{"title":"What Is Left","stones":[{"floor":"solid","lumps":[`
+        + `{"size":5,"color":"gray"},{"size":2,"color":"gray"},{"size":7,"color":"gray"}]},`
+        + `{"floor":{"jar":[3,3]},"lumps":[{"size":8,"color":"blue"},{"size":5,"color":"blue"},`
+        + `{"size":10,"color":"blue"}]}]},"par":3}]}`,
+    ),
+  ])
 }
 
 test "presses and a best that were saved before short links come back by either link, or the list" {
   tab = open_earlier_save()
   expect card(tab) == "Grit, 0, 3"
-  if each(some(short_link), some(long_link), none) is some(link) {
+  if each(some(link_b), some(long_link), none) is some(link) {
     tab.visit(link)
   } else {
     show_list(tab)

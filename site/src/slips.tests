@@ -1,10 +1,8 @@
 // Taking back "Copy the open order" and "Remove".
 import test_tabs { BrowserTab, css, open_blank_tab, wait }
-import ./test_helpers/editing {
-  appraisal, edit_copy_of, link_a, link_b, link_c, listed, open_muted, set_field, show_list,
-  sketched,
-}
-import ./test_helpers/playing { card, link_to }
+import ./test_helpers/editing { appraisal, edit_copy_of, listed, set_field, show_list, sketched }
+import ./test_helpers/opening { link_a, link_b, link_c, link_to, open_muted }
+import ./test_helpers/playing { card }
 
 with test_tabs
 

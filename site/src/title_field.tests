@@ -1,7 +1,7 @@
 // Typing and pasting into a title that has little room left.
 import json
 import test_tabs { BrowserTab }
-import ./test_helpers/editing { open_muted }
+import ./test_helpers/opening { open_muted }
 import ./test_helpers/spelling { drafted }
 
 with test_tabs

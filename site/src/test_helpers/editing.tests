@@ -1,17 +1,6 @@
-// Helpers for the tests that use the editor.
-import test_tabs { BrowserTab, css, open_blank_tab }
-
-// These hold the stones and titles of orders 1, 2 and 18.
-pub const link_a = "/#AfWaeuKvbimaLf4nnrWG6HXEWpFs.2"
-pub const link_b = "/#BB8FhC5kjXrQG0_QrohFctqdw3Q.2"
-pub const link_c = "/#D7ZOaglJXpv-BIb44IkB2lo7CMpq6Cfxhrwh-lrKUuM.2"
-
-pub fn open_muted(address: Str = "/", browser: Str = "tab") -> BrowserTab {
-  tab = open_blank_tab(browser: browser)
-  tab.store(:local, "muted", "true")
-  tab.visit(address)
-  tab
-}
+// Using the editor and "My orders", and reading back what they show.
+import test_tabs { BrowserTab, css }
+import ./opening { open_muted }
 
 pub fn edit_copy_of(order: Int) -> BrowserTab {
   tab = open_muted()
