@@ -21,7 +21,7 @@ const stones: List<Text> = [
 type Event = look | retitle(Which) | copy_order(Which) | link(Which) | remove(Which) | flush | crash
 type Events = List<(Event, Bool)> where it.size <= 6
 
-// The page may begin with a draft and a list that the last version saved just before.
+// The page may begin with a draft and a list that version 5 saved just before.
 test "no crash loses a change to the draft or the list" (events: Events, has_older_work: Bool) {
   set_time_limit(240s)
   tabs = [open_muted(), open_muted()]

@@ -130,7 +130,8 @@ type Event = fill(Filling) | old_version_fills(Filling) | local_storage_reaches_
 type Events = List<(Event, Bool)> where it.size <= 6
 
 // A crash takes local storage back to what had reached the disk. So does a race, in which a tab
-// that hasn't heard of the latest saves writes over them.
+// that hasn't heard of the latest saves writes over them. The old version is version 2, which made
+// no backups.
 test "no crash, second tab or older version loses a best" (events: Events) with test_tabs {
   set_time_limit(240s)
   tabs = [open_tab("/"), open_tab("/")]

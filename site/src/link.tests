@@ -15,7 +15,7 @@ test "a link holds its title exactly, and nothing that's cut from it holds a dra
 }
 
 // If this fails, links that have been sent no longer open: mend the reader.
-test "a link that the first version made holds this draft" {
+test "a long link that version 4 made holds this draft" {
   sent =
     "order=gmwtTddMWsO8cmljaCDwn6aaowIEfPq0ogImX_z6wAAJBcAACQLAtMuhAiZf_PrAAAkHwSvsAqICJl_8-sA2"
       + "dwjANncFwn9jAwE.end"
@@ -24,7 +24,7 @@ test "a link that the first version made holds this draft" {
 
 // If this fails, the same is true, or else an order no longer has the link that it had. These were
 // worked out apart from the code.
-test "the first version with short links made these" {
+test "version 5 made these short links" {
   (columns, title, sent) = each(
     ("solid g3 | jar 1x3 b9", "", "Ino2keV5Tpmw.2"),
     ("solid g5 g2 | pail 2 g7 | jar 1x3 b8 b5", "Zürich 🦚", "Ba3JWi1SBkf-gah4SjeqMeXilF5So2nb.2"),

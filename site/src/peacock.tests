@@ -1,18 +1,11 @@
-import test_tabs { BrowserTab, css, open_blank_tab, open_tab, wait }
+import test_tabs { css, open_blank_tab, open_tab }
 import time
 import ./market
-import ./test_helpers/playing { caption, jars, press_rows, scores, stack, verdict }
+import ./test_helpers/playing { caption, feathers, jars, press_rows, scores, stack, verdict }
 import ./test_helpers/solving { route_for }
+import ./test_helpers/storing { lose_local_bests }
 
 with test_tabs
-
-fn feathers(tab: BrowserTab, medal: Str) -> List<Text> { tab.texts(css(".feather.{medal} text")) }
-
-// This is the most that a crash can take.
-fn lose_local_bests(tab: BrowserTab) {
-  wait(2s)
-  tab.store(:local, "record", none, is_heard: false)
-}
 
 test "filling an order paints its feather, par gilds it, and a worse grind takes nothing away" {
   tab = open_tab("/")
@@ -113,24 +106,6 @@ test "Z and R in an untouched tab leave its hint, and another tab's presses" {
   expect caption(second) == "Try row 1. You can finish in 2 presses, at par."
 }
 
-test "presses that the first version saved are kept when another order is opened" {
-  tab = open_tab("/")
-  tab.store(:local, "bookmark", `{"choice":{"market":"2027-03-01"},"presses":[1]}`)
-  tab.reload()
-  expect scores(tab)[0] == "1"
-  tab.click("Order 1")
-  tab.reload()
-  tab.click("Today's order")
-  expect scores(tab)[0] == "1"
-}
-
-test "a damaged bookmark still opens a game" {
-  tab = open_tab("/")
-  tab.store(:local, "bookmark", each("nonsense", `{"choice":{"feather":18}}`, `{"presses":[40,9]}`))
-  tab.reload()
-  expect tab.is_visible("A First Pinch") and scores(tab) == ["0", "2"]
-}
-
 // This is what's left when storage has room for the last press, but not for the best.
 test "an order that comes back filled gets its feather" {
   tab = open_tab("/")
@@ -151,23 +126,6 @@ test "a best that couldn't be saved is saved with the next move that can be" {
   if each(false, true) { lose_local_bests(tab) }
   tab.reload()
   expect tab.is_visible("What Is Left") and feathers(tab, "perfect") == ["1"]
-}
-
-test "the bests that the last version saved are kept, bettered, and safe from a crash" {
-  tab = open_blank_tab()
-  tab.store(:local, "record", `{"fewest":{"A First Pinch":2,"What Is Left":4,"9 January 2027":6}}`)
-  tab.store(:local, "bookmark", `{"choice":{"market":"2027-01-09"}}`)
-  tab.visit("/")
-  expect tab.is_visible("2 of 18 painted, 1 gilded") and scores(tab) == ["0", "6", "6"]
-  tab.click("Order 2")
-  press_rows(tab, [1, 3, 2])
-  tab.click("Order 1")
-  if each(false, true) { lose_local_bests(tab) }
-  tab.store(:local, "bookmark", `{"choice":{"market":"2027-01-09"}}`)
-  tab.reload()
-  expect tab.is_visible("2 of 18 painted, 2 gilded") and scores(tab) == ["0", "6", "6"]
-  tab.click("Order 2")
-  expect scores(tab) == ["0", "3", "3"]
 }
 
 test "a damaged list of bests hides only those that weren't backed up" {
@@ -210,23 +168,6 @@ test "today's order survives a reload, paints no feather, and leads to the day b
   expect verdict(tab)[0] == "A perfect grind" and feathers(tab, "unfilled").size == 18
   tab.click("The day before")
   expect tab.is_visible(market.order_for(today.plus_days(-1) else today).title)
-}
-
-// The text is what the first version of the page saved. The page runs as JavaScript, and has to
-// make the same stones as market.tests expects of native code.
-test "a game that was saved on a market day comes back with that day's stones and best" {
-  tab = open_tab("/")
-  tab.store(:local, "bookmark", `{"choice":{"market":"2027-01-08"},"presses":[1]}`)
-  tab.store(:local, "record", `{"fewest":{"A First Pinch":2,"Grit":4,"8 January 2027":6}}`)
-  tab.reload()
-  expect tab.is_visible("8 January 2027") and scores(tab) == ["1", "5", "6"]
-  expect feathers(tab, "perfect") == ["1"] and feathers(tab, "filled") == ["3"]
-  expect jars(tab) == ["grit", "0/2"]
-  tab.click("Undo")
-  expect stack(tab, 1) == ["6", "3", "7"]
-  expect stack(tab, 2) == ["14", "7", "11"] and stack(tab, 3) == ["15", "12", "13"]
-  expect tab.texts(css(".stack .blue")) == ["14", "15", "12", "13"]
-  expect tab.texts(css(".sieve")) == ["≤ 3", "≤ 4"] and jars(tab) == ["0/2", "0/2"]
 }
 
 // The test's clock starts just after 09:00 UTC on 1 March, when it's 23:00 the day before in

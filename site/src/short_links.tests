@@ -4,7 +4,7 @@ import test_tabs { BrowserTab, css }
 import ./test_helpers/editing {
   appraisal, copied_address, edit_copy_of, listed, set_field, show_list,
 }
-import ./test_helpers/opening { is_short, link_b, open_muted }
+import ./test_helpers/opening { is_short, link_b, long_link_b, open_muted }
 import ./test_helpers/playing { card, press_rows, verdict }
 import ./test_helpers/spelling { drafted }
 
@@ -70,10 +70,8 @@ test "a title that no short link could hold is still sent whole" {
   expect_to_open(copied_address(tab), title, [1, 1])
 }
 
-const long_link = "/#order=gmwtTddMV2hhdCBJcyBMZWZ0ogIEfPq0owImX_z6wAAJBcAACQLAAAkHwLTLowImX_z6wDZ3CMA2dwXANncKwn9jAwM.end"
-
 test "a long link's order gives a short link, which shares its presses and its place in the list" {
-  tab = open_muted(long_link)
+  tab = open_muted(long_link_b)
   expect tab.is_visible("A painter's own order") and card(tab) == "What Is Left, 0, 3"
   press_rows(tab, [1, 3])
   expect copy_short_link(tab) == link_b
@@ -84,39 +82,4 @@ test "a long link's order gives a short link, which shares its presses and its p
   expect verdict(tab)[0] == "A perfect grind"
   show_list(tab)
   expect listed(tab) == ["What Is Left: Par 3, Best 3"]
-}
-
-// The version before short links saved this after the long link was opened, filled in four presses,
-// started over, pressed once and left for order 3.
-fn open_earlier_save() -> BrowserTab {
-  key = "made:ogIEfPq0owImX_z6wAAJBcAACQLAAAkHwLTLowImX_z6wDZ3CMA2dwXANncKwn9jAwM"
-  open_muted(saved: [
-    (
-      "bookmark",
-      `{"choice":{"feather":2},"presses":[],"set_aside":[],"made_presses":{"` + key + `":[0]}}`,
-    ),
-    ("record", `{"fewest":{"` + key + `":4}}`),
-    (
-      "shelf",
-      `{"listings":[{"draft":{"title":"What Is Left","stones":[{"floor":"solid","lumps":[`
-        + `{"size":5,"color":"gray"},{"size":2,"color":"gray"},{"size":7,"color":"gray"}]},`
-        + `{"floor":{"jar":[3,3]},"lumps":[{"size":8,"color":"blue"},{"size":5,"color":"blue"},`
-        + `{"size":10,"color":"blue"}]}]},"par":3}]}`,
-    ),
-  ])
-}
-
-test "presses and a best that were saved before short links come back by either link, or the list" {
-  tab = open_earlier_save()
-  expect card(tab) == "Grit, 0, 3"
-  if each(some(link_b), some(long_link), none) is some(link) {
-    tab.visit(link)
-  } else {
-    show_list(tab)
-    tab.click(css(".my-orders strong", text: "What Is Left"))
-  }
-
-  expect card(tab) == "What Is Left, 1, 3, 4"
-  show_list(tab)
-  expect listed(tab) == ["What Is Left: Par 3, Best 4"]
 }

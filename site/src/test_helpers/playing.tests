@@ -30,3 +30,8 @@ pub fn card(tab: BrowserTab) -> Text { (tab.texts(css(".order h2")) + scores(tab
 pub fn verdict(tab: BrowserTab) -> List<Text> { tab.texts(css(".verdict h3, .verdict p")) }
 
 pub fn caption(tab: BrowserTab) -> Text { tab.texts(css(".caption")).join("") }
+
+// The numbers of the feathers that are "unfilled", "filled" or "perfect".
+pub fn feathers(tab: BrowserTab, medal: Str) -> List<Text> {
+  tab.texts(css(".feather.{medal} text"))
+}
