@@ -115,7 +115,7 @@ def doomed_tab(profile, address):
 
 
 def open_day(tab, day, title):
-    bookmark = json.dumps({"choice": {"market": day}})
+    bookmark = json.dumps({"open": {"market": day}})
     tab.run(f"localStorage.bookmark = {json.dumps(bookmark)}; location.reload()")
     tab.expect("h2", title)
 

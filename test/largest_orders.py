@@ -2,6 +2,7 @@
 """Gives the built site the slowest drafts that a random search found, the longest links, and a long
 list of orders."""
 import contextlib
+import functools
 import json
 import sys
 
@@ -99,11 +100,18 @@ def the_longest_links_are_made_and_read_in_time(profile, address):
             tab.expect(".toast button", "OK")
 
 
-def a_thousand_orders_are_listed(profile, address):
-    listings = [
-        {"draft": draft(f"solid 2 {n % 10 + 1} {n // 10 % 10 + 1} {n // 100 + 1} | jar 2 1 4"), "par": 1}
-        for n in range(1000)
-    ]
+def version_5s_listing(n):
+    """It has no times. The versions are listed in site/src/older_saves.tests."""
+    columns = f"solid 2 {n % 10 + 1} {n // 10 % 10 + 1} {n // 100 + 1} | jar 2 1 4"
+    return {"draft": draft(columns), "par": 1}
+
+
+def todays_listing(n):
+    return {**version_5s_listing(n), "opened_at": n + 1, "changed_at": n + 1, "is_removed": False}
+
+
+def a_thousand_orders_are_listed(profile, address, listing):
+    listings = [listing(n) for n in range(1000)]
     with doomed_tab(profile, address) as tab:
         reload_with(tab, "shelf", {"listings": listings})
         tab.click("Make an order")
@@ -124,5 +132,6 @@ if __name__ == "__main__":
     run_checks(
         the_slowest_drafts_are_judged_in_time,
         the_longest_links_are_made_and_read_in_time,
-        a_thousand_orders_are_listed,
+        functools.partial(a_thousand_orders_are_listed, listing=todays_listing),
+        functools.partial(a_thousand_orders_are_listed, listing=version_5s_listing),
     )

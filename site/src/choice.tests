@@ -3,6 +3,7 @@ import clock { FakeClock }
 import test_tabs { BrowserTab, css, wait }
 import ./test_helpers/opening { open_muted }
 import ./test_helpers/playing { card, press_rows, scores, verdict }
+import ./test_helpers/storing { market_day, resume }
 
 with test_tabs, Clock = FakeClock { ms: 1_799_485_200_000 }
 
@@ -92,8 +93,7 @@ test "Next day stops at the player's own date, and a move after midnight brings 
 
 test "Next day is disabled on a day that's still to come" {
   tab = open_todays_order()
-  tab.store(:local, "bookmark", `{"choice":{"market":"2027-01-11"}}`)
-  tab.reload()
+  resume(tab, market_day("2027-01-11"))
   for day in [11, 10, 9] {
     expect card(tab).starts_with("{day} January") and tab.is_disabled("Next day")
     tab.click("Previous day")

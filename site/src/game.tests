@@ -1,9 +1,10 @@
 import test_tabs { BrowserTab, css, open_tab, wait }
 import ./commands { commands }
 import ./orders { orders }
+import ./test_helpers/opening { open_muted }
 import ./test_helpers/playing { caption, scores, stack }
 import ./test_helpers/solving { route_for }
-import ./test_helpers/storing { local_storage, roll_back_storage }
+import ./test_helpers/storing { local_storage, resume, roll_back_storage, save_position }
 
 type Row = Int where 0 <= it <= 2
 type Place = Int where 0 <= it <= 2
@@ -210,15 +211,15 @@ test "with the pointer away, just the focused row is forecast" (gestures: Gestur
   }
 }
 
-// The order is untouched, under way, filled or spoiled. The bookmark stands for another tab's save.
+// The order is untouched, under way, filled or spoiled.
 test "any key that makes no move leaves the page and what's saved as they were" with test_tabs {
-  presses = each("[]", "[2]", "[2,0,0]", "[0,0,0]")
-  tab = open_tab("/")
-  tab.store(:local, "muted", "true")
-  tab.store(:local, "bookmark", "\{\"choice\":\{\"feather\":2\},\"presses\":{presses}\}")
-  tab.reload()
+  presses: List<Size> = each([], [2], [2, 0, 0], [0, 0, 0])
+  tab = open_muted()
+  resume(tab, :feather(2), presses)
   tab.press("h")
-  tab.store(:local, "bookmark", `{"choice":{"feather":2},"presses":[0]}`)
+
+  // Another tab makes a move in the same order.
+  save_position(tab, :feather(2), [0])
   (screen, figures, saved) = (tab.screen(), scores(tab), local_storage(tab))
   tab.press(commands[each(0..commands.size)].keys.replace("mod", "ctrl"))
   if scores(tab) == figures {

@@ -1,12 +1,12 @@
 // Where things end up on the screen, as Chromium lays them out.
 import json
 import test_tabs { BrowserTab, css, wait }
-import time { Date }
 import ./choice { Choice }
 import ./orders { orders }
 import ./test_helpers/opening { link_to, open_muted }
 import ./test_helpers/playing { caption, card, stack }
 import ./test_helpers/solving { route_for }
+import ./test_helpers/storing { market_day, resume }
 
 with test_tabs
 
@@ -33,15 +33,6 @@ test "the verdict leaves all twenty of the last order's stones in sight" {
   expect_a_clear_verdict(tab, width, height)
 }
 
-fn resume(tab: BrowserTab, choice: Choice, presses: List<Size>) {
-  saved = "\{\"choice\":{json.encode(choice)},\"presses\":{json.encode(presses)}\}"
-  tab.store(:local, "bookmark", saved)
-  tab.reload()
-  wait(1s)
-}
-
-fn market(day: Str) -> Choice { :market(Date.parse(day) else panic("{day} isn't a date")) }
-
 // The peacock is finished, which makes the verdict its tallest. The days have three columns and
 // four.
 test "every filled order's verdict is on the screen, and covers nothing" {
@@ -51,7 +42,7 @@ test "every filled order's verdict is on the screen, and covers nothing" {
   bests = Map.of(orders, order => (copy order.title, order.par))
   tab.store(:local, "record", "\{\"fewest\":{json.encode(bests)}\}")
   feathers = List.filled_by(orders.size, index => Choice.feather(index))
-  for choice in feathers + [market("2027-03-01"), market("2028-02-29")] {
+  for choice in feathers + [market_day("2027-03-01"), market_day("2028-02-29")] {
     resume(tab, choice, route_for(choice.order().mortar()))
     expect_a_clear_verdict(tab, width, height)
   }
@@ -64,7 +55,7 @@ test "a spoiled or stuck order's verdict covers nothing, not even a hint" {
   endings: List<(Choice, List<Size>)> = [
     (:feather(1), [1, 1, 1, 1, 1, 0]),
     (:feather(2), [0, 0, 0]),
-    (market("2027-01-08"), [1]),
+    (market_day("2027-01-08"), [1]),
   ]
   for (choice, presses) in endings {
     resume(tab, choice, presses)

@@ -1,21 +1,14 @@
 // Playing an order that a player made.
-import json
-import test_tabs { BrowserTab, css, open_blank_tab, open_tab }
+import test_tabs { css, open_tab }
 import ./test_helpers/playing { caption, press_rows, scores, verdict }
 import ./test_helpers/spelling { drafted }
+import ./test_helpers/storing { resume }
 
 with test_tabs
 
-fn resume(columns: Str) -> BrowserTab {
-  tab = open_blank_tab()
-  draft = json.encode(drafted(columns, title: "A First Pinch"))
-  tab.store(:local, "bookmark", "\{\"open_made\":{draft}\}")
-  tab.visit("/")
-  tab
-}
-
 test "a made order is played, hinted and saved like any other, and paints no feather" {
-  tab = resume("solid g3 g4 g3 | jar 5x3 b9 b7 b5")
+  tab = open_tab("/")
+  resume(tab, :made(drafted("solid g3 g4 g3 | jar 5x3 b9 b7 b5", title: "A First Pinch")))
   expect tab.texts(css(".eyebrow, .order h2")) == ["A painter's own order", "A First Pinch"]
   tab.click("Hint")
   expect caption(tab).ends_with("You can finish in 4 presses, at par.")
@@ -30,7 +23,8 @@ test "a made order is played, hinted and saved like any other, and paints no fea
 }
 
 test "a saved order that has no par isn't opened" {
-  tab = resume("solid g3 g4 g3 | jar 3x3 g9 g7 b6")
+  tab = open_tab("/")
+  resume(tab, :made(drafted("solid g3 g4 g3 | jar 3x3 g9 g7 b6", title: "A First Pinch")))
   expect tab.texts(css(".eyebrow")) == ["Order 1 of 18"] and scores(tab) == ["0", "2"]
 }
 

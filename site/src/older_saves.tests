@@ -20,6 +20,24 @@ import ./test_helpers/playing { card, feathers, jars, press_rows, scores, stack 
 import ./test_helpers/spelling { drafted }
 import ./test_helpers/storing { lose_local_bests }
 
+test "version 1's bookmark opens its order, and a filled one gets its feather" with test_tabs {
+  (bookmark, shown, painted) = each(
+    (`{"choice":{"feather":2},"presses":[]}`, "Grit, 0, 3", 0),
+    (`{"choice":{"feather":2},"presses":[0]}`, "Grit, 1, 3", 0),
+    (`{"choice":{"feather":2},"presses":[2]}`, "Grit, 1, 3", 0),
+    (`{"choice":{"feather":2},"presses":[0,0,0]}`, "Grit, 3, 3", 0),
+    (`{"choice":{"feather":2},"presses":[2,0,0]}`, "Grit, 3, 3, 3", 1),
+    (`{"choice":{"feather":0},"presses":[0,0]}`, "A First Pinch, 2, 2, 2", 1),
+    (`{"choice":{"market":"2027-01-11"}}`, "11 January 2027, 0, 7", 0),
+  )
+
+  tab = open_muted(saved: [("bookmark", bookmark)])
+  expect card(tab) == shown
+  tab.click("Order 4")
+  tab.reload()
+  expect feathers(tab, "perfect").size == painted
+}
+
 test "presses that version 1 saved are kept when another order is opened" with test_tabs {
   tab = open_tab("/")
   tab.store(:local, "bookmark", `{"choice":{"market":"2027-03-01"},"presses":[1]}`)
@@ -105,6 +123,17 @@ test "version 4's presses and best come back by either link, or from the list" w
   expect card(tab) == "What Is Left, 1, 3, 4"
   show_list(tab)
   expect listed(tab) == ["What Is Left: Par 3, Best 4"]
+}
+
+test "version 4's open made order comes back, unless it has no par" with test_tabs {
+  (columns, heading, shown) = each(
+    ("solid g3 g4 g3 | jar 5x3 b9 b7 b5", "A painter's own order", "A First Pinch, 0, 4"),
+    ("solid g3 g4 g3 | jar 3x3 g9 g7 b6", "Order 1 of 18", "A First Pinch, 0, 2"),
+  )
+
+  draft = json.encode(drafted(columns, title: "A First Pinch"))
+  tab = open_muted(saved: [("bookmark", "\{\"open_made\":{draft}\}")])
+  expect tab.texts(css(".eyebrow")) == [heading] and card(tab) == shown
 }
 
 // Version 5 saved this after two links were opened, the second was pressed twice, order 5 was

@@ -3,7 +3,7 @@ import time
 import ./market
 import ./test_helpers/playing { caption, feathers, jars, press_rows, scores, stack, verdict }
 import ./test_helpers/solving { route_for }
-import ./test_helpers/storing { lose_local_bests }
+import ./test_helpers/storing { lose_local_bests, resume }
 
 with test_tabs
 
@@ -109,8 +109,7 @@ test "Z and R in an untouched tab leave its hint, and another tab's presses" {
 // This is what's left when storage has room for the last press, but not for the best.
 test "an order that comes back filled gets its feather" {
   tab = open_tab("/")
-  tab.store(:local, "bookmark", `{"choice":{"feather":0},"presses":[0,0]}`)
-  tab.reload()
+  resume(tab, :feather(0), [0, 0])
   expect verdict(tab)[0] == "A perfect grind" and feathers(tab, "perfect") == ["1"]
   tab.click("Next order")
   tab.reload()

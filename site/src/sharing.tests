@@ -2,7 +2,7 @@ import test_tabs { css, open_blank_tab, open_tab }
 import ./test_helpers/editing { appraisal, copied_address, set_field }
 import ./test_helpers/opening { link_to, long_link_to, open_muted }
 import ./test_helpers/playing { card, press_rows, verdict }
-import ./test_helpers/storing { local_storage }
+import ./test_helpers/storing { local_storage, save_position }
 
 with test_tabs
 
@@ -105,7 +105,7 @@ test "a link to the open order gives it a new title, and starts it afresh only i
 // This is what's left when storage has room for the last press, but not for the best.
 test "a link doesn't cost the order that came back filled its feather" {
   tab = open_blank_tab()
-  tab.store(:local, "bookmark", `{"choice":{"feather":0},"presses":[0,0]}`)
+  save_position(tab, :feather(0), [0, 0])
   tab.visit(link_to(stones))
   expect card(tab) == "Untitled, 0, 5" and tab.is_visible("1 of 18 painted, 1 gilded")
 }
