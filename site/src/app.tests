@@ -1,5 +1,7 @@
 import test_tabs { css, open_tab, role, wait }
-import ./test_helpers/playing { caption, jars, press_rows, scores, stack, stones, verdict }
+import ./test_helpers/playing {
+  caption, feathers, jars, press_rows, scores, stack, stones, verdict,
+}
 
 with test_tabs
 
@@ -114,6 +116,32 @@ test "pointing at a row forecasts its press, without making it" {
   tab.hover(css("h1"))
   expect stack(tab, 2) == ["9", "7", "6"] and tab.count(css(".gain")) == 0
   expect scores(tab) == ["0", "2"] and jars(tab) == ["0/3"]
+}
+
+test "grit is forecast, spoils the jar, paints nothing, and can be taken back" {
+  tab = open_tab("/")
+  tab.click("Order 3")
+  press_rows(tab, [1, 1])
+  tab.hover("Press row 1")
+  expect caption(tab) == "Row 1 breaks gray 7 into 3+4. Grit would fall into a jar!"
+  expect tab.texts(css(".gain")) == ["grit!"]
+  press_rows(tab, [1])
+  expect jars(tab) == ["grit"] and verdict(tab)[0] == "Grit in the jar"
+  expect feathers(tab, "unfilled").size == 18
+  tab.click("Take it back")
+  expect jars(tab) == ["3/4"] and stack(tab, 2) == ["7", "8"]
+}
+
+test "dust is forecast and doesn't count, which can leave an order stuck" {
+  tab = open_tab("/")
+  tab.click("Order 2")
+  press_rows(tab, [2])
+  tab.hover("Press row 2")
+  expect caption(tab) == "Row 2 breaks blue 10 into 2+8."
+  expect tab.texts(css(".gain")) == ["dust"]
+  press_rows(tab, [2, 2, 2, 2, 1])
+  expect jars(tab) == ["2/3"] and stack(tab, 2) == ["5"]
+  expect verdict(tab)[0] == "Nothing left to break"
 }
 
 test "the keyboard's focus forecasts too, and says when nothing would break" {

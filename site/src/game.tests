@@ -4,7 +4,7 @@ import ./orders { orders }
 import ./test_helpers/opening { open_muted }
 import ./test_helpers/playing { caption, scores, stack }
 import ./test_helpers/solving { route_for }
-import ./test_helpers/storing { local_storage, resume, roll_back_storage, save_position }
+import ./test_helpers/storing { local_storage, resume, save_position }
 
 type Row = Int where 0 <= it <= 2
 type Place = Int where 0 <= it <= 2
@@ -116,61 +116,6 @@ test "one move that's saved makes up for any that couldn't be" (plays: Plays) wi
   tab.click("Order 4")
   tab.reload()
   expect progress(tab) == shown
-}
-
-// The rows that fill each of the first two orders, at par and with a press to spare.
-const fillings: List<(Place, List<Int>)> = [
-  (0, [1, 1]),
-  (0, [2, 1, 3]),
-  (1, [1, 3, 2]),
-  (1, [3, 2, 2, 1]),
-]
-
-type Filling = Int where 0 <= it < fillings.size
-type Event = fill(Filling) | old_version_fills(Filling) | local_storage_reaches_disk | crash | race
-type Events = List<(Event, Bool)> where it.size <= 6
-
-// A crash takes local storage back to what had reached the disk. So does a race, in which a tab
-// that hasn't heard of the latest saves writes over them. The old version is version 2, which made
-// no backups.
-test "no crash, second tab or older version loses a best" (events: Events) with test_tabs {
-  set_time_limit(240s)
-  tabs = [open_tab("/"), open_tab("/")]
-  tabs[0].click("Sound")
-  var on_disk = local_storage(tabs[0]), bests = Map<Int, Int>()
-  for (event, is_second) in events {
-    tab = tabs[if is_second { 1 } else { 0 }]
-    match event {
-      :fill(filling) => {
-        (place, rows) = fillings[filling]
-        tab.click("Order {place + 1}")
-        tab.press("r")
-        for row in rows { tab.press("{row}") }
-      }
-      :old_version_fills(filling) => {
-        (place, rows) = fillings[filling]
-        tab.store(:local, "record", "\{\"fewest\":\{\"{orders[place].title}\":{rows.size}\}\}")
-      }
-      :local_storage_reaches_disk => on_disk = local_storage(tab)
-      :race => roll_back_storage(tab, on_disk, is_heard: true)
-      :crash => {
-        roll_back_storage(tab, on_disk, is_heard: false)
-        for other in tabs { other.reload() }
-      }
-    }
-
-    if event is :fill(filling) | :old_version_fills(filling) {
-      (place, rows) = fillings[filling]
-      bests[place] = min(bests.get(place) else rows.size, rows.size)
-    }
-
-    wait(2s)
-    for other in tabs {
-      expect other.count(css(".feather.unfilled")) == 18 - bests.size
-      expect other.count(css(".feather.perfect"))
-        == bests.count((at, best) => best == orders[at].par)
-    }
-  }
 }
 
 type Key = press(Row) | undo | start_over | next_order

@@ -1,11 +1,69 @@
-import test_tabs { css, wait }
+// The open order and each order's presses, through reloads, other tabs and full storage.
+import test_tabs { css, open_tab, wait }
 import ./test_helpers/opening { open_muted }
-import ./test_helpers/playing { card }
+import ./test_helpers/playing { caption, card, feathers, jars, press_rows, scores, stack }
 import ./test_helpers/storing { local_storage, roll_back_storage }
 
 with test_tabs
 
 const warning = "Your changes couldn't be saved on this device."
+
+test "a reload keeps the order, its presses and the painting" {
+  tab = open_tab("/")
+  press_rows(tab, [1, 1])
+  tab.click("Order 7")
+  press_rows(tab, [2])
+  tab.click("Order 7")
+  tab.reload()
+  expect tab.is_visible("Two Jars") and scores(tab) == ["1", "3"]
+  expect stack(tab, 3) == ["13", "5", "6"] and jars(tab) == ["1/1", "0/2"]
+  expect feathers(tab, "perfect") == ["1"]
+  tab.click("Undo")
+  tab.reload()
+  expect stack(tab, 3) == ["13", "11"]
+}
+
+test "an unfinished order keeps its presses while another is open" {
+  tab = open_tab("/")
+  tab.click("Order 7")
+  press_rows(tab, [2])
+  tab.click(each("Order 4", "Today's order"))
+  if each(false, true) { tab.reload() }
+  expect scores(tab)[0] == "0"
+  tab.click("Order 7")
+  expect scores(tab) == ["1", "3"] and stack(tab, 3) == ["13", "5", "6"]
+}
+
+test "playing in a second tab doesn't erase the first tab's presses" {
+  (first, second) = (open_tab("/"), open_tab("/"))
+  first.click("Order 7")
+  press_rows(first, [2])
+  press_rows(second, [1])
+  first.reload()
+  first.click("Order 7")
+  expect scores(first) == ["1", "3"]
+  first.click("Order 1")
+  expect scores(first) == ["1", "2"]
+}
+
+test "Z and R in an untouched tab leave its hint, and another tab's presses" {
+  (first, second) = (open_tab("/"), open_tab("/"))
+  press_rows(first, [2])
+  second.press("h")
+  second.press(each("z", "r"))
+  first.reload()
+  expect scores(first) == ["1", "2"]
+  expect caption(second) == "Try row 1. You can finish in 2 presses, at par."
+}
+
+test "a damaged bookmark, or damaged presses, still open a game" {
+  tab = open_muted(saved: [
+    ("bookmark", each("nonsense", `{"open":{"feather":18}}`, `{"open":{"feather":0}}`)),
+    ("played/feather:0", each("nonsense", `{"presses":[40,9],"at":5}`)),
+  ])
+
+  expect card(tab) == "A First Pinch, 0, 2"
+}
 
 test "each order's presses are saved in this form, and an untouched order takes no room" {
   tab = open_muted()
