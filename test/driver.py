@@ -15,6 +15,12 @@ import time
 
 CHROMIUM = os.environ.get("CHROME_PATH") or shutil.which("chromium")
 
+LINKS = {
+    "A First Pinch": "#AfWaeuKvbimaLf4nnrWG6HXEWpFs.2",
+    "What Is Left": "#BB8FhC5kjXrQG0_QrohFctqdw3Q.2",
+    "The Masterpiece": "#D7ZOaglJXpv-BIb44IkB2lo7CMpq6Cfxhrwh-lrKUuM.2",
+}
+
 
 class Site(http.server.SimpleHTTPRequestHandler):
     def log_message(self, *_):

@@ -5,7 +5,7 @@ import sys
 import time
 
 sys.dont_write_bytecode = True
-from driver import doomed_tab, expect_draft, fill_in, open_day, run_checks
+from driver import LINKS, doomed_tab, expect_draft, fill_in, open_day, run_checks, wait_for
 
 
 def feathers_outlast_a_kill(profile, address):
@@ -81,10 +81,42 @@ def made_work_outlasts_a_kill(profile, address):
         tab.expect_listed()
 
 
+def slips_that_were_taken_back_outlast_a_kill(profile, address):
+    with doomed_tab(profile, address) as tab:
+        expect_draft(tab, "A First Pinch", 2)
+        fill_in(tab, ".editor input", "No jar")
+        tab.click("Column 2")
+        fill_in(tab, ".floor select", "pail")
+        tab.run("document.querySelector('#copy-order').click()")
+        tab.expect(".appraisal", "Par 2")
+        tab.run("document.querySelector('.offer button').click()")
+        for title, link in LINKS.items():
+            tab.run(f"location.hash = {link!r}")
+            tab.expect(".order h2", title)
+            tab.expect(".eyebrow", "A painter's own order")
+            if title == "A First Pinch":
+                tab.press_rows(1, 1)
+
+        tab.expect_listed(*LINKS)
+        tab.click("Remove What Is Left", "Remove A First Pinch")
+        tab.run("document.querySelector('.my-orders header button').click()")
+        time.sleep(2)
+
+    with doomed_tab(profile, address) as tab:
+        tab.click("Make an order")
+        tab.expect(".appraisal", "Add a jar.")
+        tab.expect(".offer", None)
+        wait_for("The title", lambda: tab.run("document.querySelector('.editor input').value"), "No jar")
+        tab.expect_listed("The Masterpiece", "A First Pinch")
+        tab.expect(".my-orders li:first-child small", "Par 8")
+        tab.expect(".my-orders li:last-child small", "Par 2, Best 2")
+
+
 if __name__ == "__main__":
     run_checks(
         feathers_outlast_a_kill,
         a_days_best_outlasts_a_kill,
         a_made_orders_best_outlasts_a_kill,
         made_work_outlasts_a_kill,
+        slips_that_were_taken_back_outlast_a_kill,
     )

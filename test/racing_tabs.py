@@ -5,13 +5,7 @@ import sys
 import time
 
 sys.dont_write_bytecode = True
-from driver import Tab, doomed_tab, open_day, run_checks
-
-LINKS = {
-    "A First Pinch": "#AfWaeuKvbimaLf4nnrWG6HXEWpFs.2",
-    "What Is Left": "#BB8FhC5kjXrQG0_QrohFctqdw3Q.2",
-    "The Masterpiece": "#D7ZOaglJXpv-BIb44IkB2lo7CMpq6Cfxhrwh-lrKUuM.2",
-}
+from driver import LINKS, Tab, doomed_tab, open_day, run_checks
 
 
 def open_links(browser, address, titles, pause):

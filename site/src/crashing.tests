@@ -1,12 +1,22 @@
 // A crash takes local storage back to what had reached the disk.
 import json
 import test_tabs { css, wait }
-import ./test_helpers/editing { listed, show_list, sketched }
+import ./test_helpers/editing { edit_copy_of, listed, show_list, sketched }
 import ./test_helpers/opening { link_a, link_b, open_muted }
 import ./test_helpers/spelling { drafted }
 import ./test_helpers/storing { local_storage, roll_back_storage }
 
 with test_tabs
+
+test "the browser asks before leaving if it has refused a backup, and not once that's on disk" {
+  is_refused = each(true, false)
+  tab = edit_copy_of(1)
+  tab.set_storage_full(is_refused)
+  tab.type("Title", "Mine")
+  wait(2s)
+  tab.reload()
+  expect tab.browser_messages().has("Leave site?") == is_refused
+}
 
 type Which = Int where 0 <= it <= 1
 const links: List<Text> = [link_a, link_b]

@@ -56,6 +56,16 @@ test "a draft with a falling lump, no jar or no way to fill it can't be played" 
   expect_refusal(tab, "This order can't be filled.")
 }
 
+test "a pail and a jar hand on their sieve, and a solid floor doesn't" {
+  tab = edit_copy_of(1)
+  set_field(tab, 2, "Floor", "Pail")
+  expect tab.value("Sieve") == "3" and appraisal(tab) == "Add a jar."
+  tab.type("Floor", "Jar")
+  expect (tab.value("Sieve"), tab.value("Jar wants"), appraisal(tab)) == ("3", "1", "Par 1")
+  for floor in ["Solid", "Jar"] { tab.type("Floor", floor) }
+  expect (tab.value("Sieve"), tab.value("Jar wants"), appraisal(tab)) == ("2", "1", "Par 2")
+}
+
 fn set_lumps(tab: BrowserTab, column: Int, color: Str, sizes: [Int]) {
   tab.click("Column {column}")
   while tab.is_enabled("Add a lump") { tab.click("Add a lump") }

@@ -1,6 +1,6 @@
 import test_tabs { BrowserTab, css, wait }
 import ./test_helpers/editing { copied_address, edit_copy_of, listed, set_field, show_list }
-import ./test_helpers/opening { link_to, open_muted }
+import ./test_helpers/opening { link_b, link_to, open_muted }
 import ./test_helpers/playing { card, press_rows, verdict }
 
 with test_tabs
@@ -60,6 +60,17 @@ test "the open order stays open when it's removed, and off the list until it's o
   tab.visit(link_to(pinch, title: "Pinch"))
   show_list(tab)
   expect listed(tab) == ["Pinch: Par 2"] and card(tab) == "Pinch, 2, 2"
+}
+
+test "a removed order opens in a second tab, and filling it there doesn't list it again" {
+  first = open_muted(link_b)
+  press_rows(first, [1])
+  for label in ["My orders", "Remove What Is Left"] { first.click(label) }
+  second = open_muted()
+  expect card(second) == "What Is Left, 1, 3"
+  press_rows(second, [3, 2])
+  expect card(first) == "What Is Left, 1, 3, 3"
+  expect first.has_text(css(".my-orders"), "will be kept here")
 }
 
 test "once a made order is filled, the verdict's button and N lead to the list" {

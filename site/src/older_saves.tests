@@ -9,16 +9,16 @@
 // 6. Today's forms: keys for each order's presses, and times and backups for the draft and the
 //    list.
 import json { Json }
-import test_tabs { BrowserTab, css, open_blank_tab, open_tab }
+import test_tabs { BrowserTab, css, open_blank_tab, open_tab, wait }
 import time { Date }
 import ./bookmark { Bookmark }
 import ./choice { Choice }
 import ./draft { Draft }
 import ./test_helpers/editing { appraisal, listed, show_list }
-import ./test_helpers/opening { link_b, long_link_b, open_muted }
+import ./test_helpers/opening { link_a, link_b, long_link_b, open_muted }
 import ./test_helpers/playing { card, feathers, jars, press_rows, scores, stack }
 import ./test_helpers/spelling { drafted }
-import ./test_helpers/storing { lose_local_bests }
+import ./test_helpers/storing { crash, lose_local_bests }
 
 test "version 1's bookmark opens its order, and a filled one gets its feather" with test_tabs {
   (bookmark, shown, painted) = each(
@@ -180,6 +180,126 @@ test "all that version 5 saved is still there, and a removed order stays so" wit
   tab.reload()
   show_list(tab)
   expect listed(tab) == ["What Is Left: Par 3"]
+}
+
+// Version 6 saved all of these, in Chromium, after the steps in `take_version_6s_steps`.
+const stones_a = `[{"floor":"solid","lumps":[{"size":3,"color":"gray"},{"size":4,"color":"gray"},`
+  + `{"size":3,"color":"gray"}]},{"floor":{"jar":[3,3]},`
+  + `"lumps":[{"size":9,"color":"blue"},{"size":7,"color":"blue"},`
+  + `{"size":6,"color":"blue"}]}]`
+
+const stones_b = `[{"floor":"solid","lumps":[{"size":5,"color":"gray"},{"size":2,"color":"gray"},`
+  + `{"size":7,"color":"gray"}]},{"floor":{"jar":[3,3]},`
+  + `"lumps":[{"size":8,"color":"blue"},{"size":5,"color":"blue"},`
+  + `{"size":10,"color":"blue"}]}]`
+
+const listing_a = `{"draft":{"title":"A First Pinch","stones":`
+  + stones_a
+  + `},"par":2,"opened_at":1799491809543,"changed_at":1799491809753,"is_removed":true}`
+
+const listing_b = `{"draft":{"title":"What Is Left","stones":`
+  + stones_b
+  + `},"par":3,"opened_at":1799491809594,"changed_at":1799491809594,"is_removed":false}`
+
+const version_6s_slots: List<(Text, Text)> = [
+  (
+    "bookmark",
+    `{"open":{"made":{"title":"What Is Left","stones":`
+      + stones_b
+      + `}},"choice":{"feather":0},"presses":[],"set_aside":[],"made_presses":{}}`,
+  ),
+  ("cleared/feather:0", `{"presses":[],"at":1799491809351}`),
+  ("draft", `{"title":"Kept","stones":` + stones_b + `}`),
+  ("draft_changed_at", `1799491809939`),
+  ("played/feather:0", `{"presses":[0,0],"at":1799491809351}`),
+  ("played/feather:2", `{"presses":[0],"at":1799491809456}`),
+  (
+    "played/made:ogIEfPq0owImX_z6wAAJBcAACQLAAAkHwLTLowImX_z6wDZ3CMA2dwXANncKwn9jAwM",
+    `{"presses":[0,2],"at":1799491809663}`,
+  ),
+  ("record", `{"fewest":{"A First Pinch":2}}`),
+  ("shelf", `{"listings":[` + listing_a + `,` + listing_b + `]}`),
+]
+
+const version_6s_backups: List<(Text, Text)> = [
+  ("bests/2 A First Pinch", `{"title":"A First Pinch","presses":2}`),
+  (
+    "drafts/1799491809939",
+    `{"draft":{"title":"Kept","stones":` + stones_b + `},"at":1799491809939}`,
+  ),
+  (
+    "listings/1799491809594 made:ogIEfPq0owImX_z6wAAJBcAACQLAAAkHwLTLowImX_z6wDZ3CMA2dwXANncKwn9jAwM",
+    listing_b,
+  ),
+  (
+    "listings/1799491809753 made:ogIEfPq0owImX_z6wAAJA8AACQTAAAkDwLTLowImX_z6wDZ3CcA2dwfANncGwn9jAwM",
+    listing_a,
+  ),
+]
+
+fn take_version_6s_steps(tab: BrowserTab) {
+  press_rows(tab, [1, 1])
+  tab.click("Order 3")
+  press_rows(tab, [1])
+  tab.click("Order 1")
+  for link in [link_a, link_b] { tab.visit(link) }
+  press_rows(tab, [1, 3])
+  for label in ["My orders", "Remove A First Pinch", "Back to the mortar", "Make an order"] {
+    tab.click(label)
+  }
+
+  tab.type("Title", "Kept")
+  wait(2s)
+}
+
+fn expect_version_6s_work(tab: BrowserTab) {
+  expect tab.is_visible("1 of 18 painted, 1 gilded")
+  tab.click("Make an order")
+  expect tab.value("Title") == "Kept" and appraisal(tab) == "Par 3"
+  tab.click("My orders")
+  expect listed(tab) == ["What Is Left: Par 3"]
+}
+
+test "all that version 6 saved is still there, and its backups outlast a crash" with test_tabs {
+  tab = open_muted()
+
+  // Without its backups, only the slots can be read, and the page has to make new ones.
+  if each(true, false) {
+    for (name, text) in version_6s_backups { tab.store_file(name, text.bytes) }
+  }
+
+  for (key, text) in version_6s_slots { tab.store(:local, key, text, is_heard: false) }
+  tab.reload()
+  expect tab.is_visible("A painter's own order") and card(tab) == "What Is Left, 2, 3"
+  tab.click("Order 3")
+  expect card(tab) == "Grit, 1, 3"
+  tab.click("Order 1")
+  expect card(tab) == "A First Pinch, 0, 2, 2"
+  expect_version_6s_work(tab)
+  crash(tab)
+  expect_version_6s_work(tab)
+}
+
+// A time has thirteen digits, and no other number here has over two.
+fn without_times(text: Str) -> Text {
+  var kept = List<u8>()
+  for byte in text.bytes {
+    kept.push(byte)
+    if kept.size >= 13 and kept[kept.size - 13..].all(it => it.is_digit()) {
+      kept.truncate(kept.size - 13)
+    }
+  }
+
+  kept.utf8_lossy()
+}
+
+// If this fails, a tab that's still on version 6 may no longer read what's saved.
+test "the same steps still save what version 6 did, but for the times" with test_tabs {
+  tab = open_muted()
+  take_version_6s_steps(tab)
+  for (key, text) in version_6s_slots {
+    expect tab.stored(:local, key).map(it => without_times(it)) == without_times(text)
+  }
 }
 
 fn bookmark_in(text: Str) -> Bookmark {

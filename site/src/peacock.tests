@@ -1,5 +1,6 @@
 import test_tabs { css, open_tab }
-import ./test_helpers/playing { feathers, press_rows, scores }
+import ./test_helpers/opening { open_muted }
+import ./test_helpers/playing { card, feathers, press_rows, scores }
 import ./test_helpers/solving { route_for }
 
 with test_tabs
@@ -16,6 +17,16 @@ test "filling an order paints its feather, par gilds it, and a worse grind takes
   press_rows(tab, [2, 1, 3])
   expect feathers(tab, "perfect") == ["1"] and scores(tab) == ["3", "2", "2"]
   expect tab.is_visible("1 of 18 painted, 1 gilded")
+}
+
+test "N goes round from the last order to the first that's unfilled" {
+  tab = open_muted()
+  press_rows(tab, [2, 1, 3])
+  tab.click("Order 18")
+  press_rows(tab, [3, 3, 1, 2, 1, 4, 4, 4])
+  tab.press("n")
+  expect tab.is_visible("Order 2 of 18") and card(tab) == "What Is Left, 0, 3"
+  expect tab.is_visible("2 of 18 painted, 1 gilded")
 }
 
 test "playing every order in turn finishes the peacock" {

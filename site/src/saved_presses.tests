@@ -1,7 +1,7 @@
 // The open order and each order's presses, through reloads, other tabs and full storage.
 import test_tabs { css, open_tab, wait }
 import ./test_helpers/opening { open_muted }
-import ./test_helpers/playing { caption, card, feathers, jars, press_rows, scores, stack }
+import ./test_helpers/playing { caption, card, feathers, jars, press_rows, scores, stack, verdict }
 import ./test_helpers/storing { local_storage, roll_back_storage }
 
 with test_tabs
@@ -32,6 +32,19 @@ test "an unfinished order keeps its presses while another is open" {
   expect scores(tab)[0] == "0"
   tab.click("Order 7")
   expect scores(tab) == ["1", "3"] and stack(tab, 3) == ["13", "5", "6"]
+}
+
+test "a filled order outlasts a reload, starts afresh once it's left, and then keeps new presses" {
+  tab = open_muted()
+  press_rows(tab, [1, 1])
+  tab.reload()
+  expect card(tab) == "A First Pinch, 2, 2, 2" and verdict(tab)[0] == "A perfect grind"
+  for label in ["Order 2", "Order 1"] { tab.click(label) }
+  tab.reload()
+  expect card(tab) == "A First Pinch, 0, 2, 2" and tab.is_disabled("Undo")
+  press_rows(tab, [2])
+  for label in ["Order 2", "Order 1"] { tab.click(label) }
+  expect card(tab) == "A First Pinch, 1, 2, 2"
 }
 
 test "playing in a second tab doesn't erase the first tab's presses" {

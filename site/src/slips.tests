@@ -2,7 +2,8 @@
 import test_tabs { BrowserTab, css, open_blank_tab, wait }
 import ./test_helpers/editing { appraisal, edit_copy_of, listed, set_field, show_list, sketched }
 import ./test_helpers/opening { link_a, link_b, link_c, link_to, open_muted }
-import ./test_helpers/playing { card }
+import ./test_helpers/playing { card, press_rows }
+import ./test_helpers/storing { crash }
 
 with test_tabs
 
@@ -41,6 +42,31 @@ test "an order that was removed can be put back in its place, without opening it
     tab.reload()
     show_list(tab)
   }
+}
+
+test "only the last order that was removed is put back, and a crash doesn't undo that" {
+  tab = open_muted(link_a)
+  press_rows(tab, [1, 1])
+  for link in [link_b, link_c] { tab.visit(link) }
+  for label in ["My orders", "Remove What Is Left", "Remove A First Pinch", put_back] {
+    tab.click(label)
+  }
+
+  entries: List<Text> = ["The Masterpiece: Par 8", "A First Pinch: Par 2, Best 2"]
+  expect listed(tab) == entries and not tab.is_visible(put_back)
+  crash(tab)
+  show_list(tab)
+  expect listed(tab) == entries and not tab.is_visible(put_back)
+}
+
+test "a draft that has no par is brought back too, and outlasts a crash" {
+  tab = edit_copy_of(1)
+  tab.type("Title", "No jar")
+  set_field(tab, 2, "Floor", "Pail")
+  for label in [copy_order, bring_back] { tab.click(label) }
+  crash(tab)
+  tab.click("Make an order")
+  expect shown_draft(tab) == "No jar: Add a jar." and not tab.is_visible(bring_back)
 }
 
 test "both offers are next in line for the keyboard" {

@@ -34,3 +34,10 @@ pub fn resume(tab: BrowserTab, choice: Choice, presses: List<Size> = []) {
 }
 
 pub fn market_day(day: Str) -> Choice { :market(Date.parse(day) else panic("{day} isn't a date")) }
+
+// This is the most that a crash can take, two seconds on. The page then opens again.
+pub fn crash(tab: BrowserTab) {
+  wait(2s)
+  roll_back_storage(tab, Map(), is_heard: false)
+  tab.reload()
+}
