@@ -81,7 +81,9 @@ view OrderCard() {
     <dl>
       <div><dt>"Presses"</dt><dd>"{game.attempt.presses.size}"</dd></div>
       <div><dt>"Par"</dt><dd>"{order.par}"</dd></div>
-      if game.record.best(order.key()) is some(best) { <div><dt>"Best"</dt><dd>"{best}"</dd></div> }
+      if game.record.best(order.best_key) is some(best) {
+        <div><dt>"Best"</dt><dd>"{best}"</dd></div>
+      }
     </dl>
     if game.choice is :market(_) {
       <div class="errands">

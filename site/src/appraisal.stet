@@ -6,7 +6,7 @@ import ./orders { Order, orders }
 import ./piles { can_be_filled, is_fewest }
 import ./search { explore, search_limit, shortest_route }
 
-// There's a number key for each of these.
+// Each row that a made order can grow to needs one of the keyboard's nine number keys.
 pub const most_rows = 9
 
 // The faults are in the order in which they're looked for.
@@ -62,7 +62,8 @@ pub fn order_from(draft: Draft) -> Order? {
 
   // Its best is kept by its stones, and is never a feather's.
   claim if result is some(order) {
-    order.key() == draft.key() and every feather in orders { feather.key() != order.key() }
+    order.best_key == draft.stones_id()
+      and every feather in orders { feather.best_key != order.best_key }
   }
 
   :par(par) = appraise(draft.stones) else return none
@@ -71,7 +72,7 @@ pub fn order_from(draft: Draft) -> Order? {
     note: "These stones were picked by hand.",
     par,
     columns: mortar_of(draft.stones).columns,
-    made_key: draft.key(),
+    best_key: draft.stones_id(),
   }
 }
 

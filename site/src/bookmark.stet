@@ -25,7 +25,7 @@ pub fn Bookmark.latest(self) -> Choice {
 }
 
 pub fn Bookmark.older_presses_in(self, choice: Choice) -> List<Size> {
-  if choice is :made(draft) { return @made_presses.get(draft.key()) else [] }
+  if choice is :made(draft) { return @made_presses.get(draft.stones_id()) else [] }
   if choice == @choice { @presses } else { @set_aside.get(choice) else [] }
 }
 

@@ -2,7 +2,7 @@
 import json { Json }
 import time { Date }
 import ./appraisal { order_from }
-import ./draft { Draft, keys_follow_stones }
+import ./draft { Draft, ids_follow_stones }
 import ./market
 import ./orders { Order, orders }
 
@@ -28,18 +28,18 @@ pub fn Choice.is_same_order(self, other: Choice) -> Bool {
 }
 
 // What its presses are kept under.
-pub fn Choice.key(self) -> Text {
+pub fn Choice.presses_key(self) -> Text {
   match self {
     :feather(index) => "feather:{index}"
     :market(day) => "market:{day}"
-    :made(draft) => draft.key()
+    :made(draft) => draft.stones_id()
   }
 }
 
-pub proof fn keys_follow_orders(one: Choice, other: Choice) {
-  claim (one.key() == other.key()) == one.is_same_order(other)
+pub proof fn presses_keys_follow_orders(one: Choice, other: Choice) {
+  claim (one.presses_key() == other.presses_key()) == one.is_same_order(other)
 
-  if one is :made(draft) and other is :made(another) { keys_follow_stones(draft, another) }
+  if one is :made(draft) and other is :made(another) { ids_follow_stones(draft, another) }
 
   // A date can be read back from its text, so no other has the same text.
   if one is :market(day) and other is :market(another) {

@@ -1,5 +1,6 @@
 // The keyboard's shortcuts.
 import widgets/shortcuts { Command }
+import ./appraisal { most_rows }
 import ./game
 
 pub type Move = press(Size) | undo | start_over | hint | next_order
@@ -14,7 +15,7 @@ pub const named_commands: List<Command<Move>> = [
 
 pub const commands = named_commands
   + [Command { id: Move.undo, label: "Undo", keys: "mod+z" }]
-  + List.filled_by(9, row => Command {
+  + List.filled_by(most_rows, row => Command {
     id: Move.press(row),
     label: "Press a row",
     keys: "{row + 1}",

@@ -57,16 +57,17 @@ pub fn Draft.name(self) -> Text {
   if @title.is_blank() { "Untitled" } else { @title }
 }
 
-// What its presses and its best are kept under. No other order has a title that begins like this.
-pub fn Draft.key(self) -> Text {
+// What a made order is known by, so its presses, its best and its listing are all kept under this.
+// No other order's keys begin in the same way.
+pub fn Draft.stones_id(self) -> Text {
   claim result.starts_with("made:")
 
   "made:{codec.base64_url(bytes.encode(@stones))}"
 }
 
 // Two drafts share their presses and best just when they have the same floors and stones.
-pub proof fn keys_follow_stones(one: Draft, other: Draft) {
-  claim (one.key() == other.key()) == (one.stones == other.stones)
+pub proof fn ids_follow_stones(one: Draft, other: Draft) {
+  claim (one.stones_id() == other.stones_id()) == (one.stones == other.stones)
 
   // The stones can be read back from their bytes, so no others have the same bytes.
   prove bytes.try_decode<Stones>(bytes.encode(one.stones)) == one.stones

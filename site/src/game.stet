@@ -30,7 +30,7 @@ pub live outcome = @mortar.outcome()
 
 // The card's link is made from the choice, so that has to be the very order that's being played.
 tested claim if @choice is :made(draft) {
-  @attempt.order.title == draft.name() and @attempt.order.key() == draft.key()
+  @attempt.order.title == draft.name() and @attempt.order.best_key == draft.stones_id()
 }
 
 // The player's own date, as of the last move.
@@ -39,7 +39,7 @@ pub live next_day = @choice.next_day(@today)
 
 // However the order came to be filled, it has been entered among the bests.
 tested claim if @outcome == :filled {
-  @record.best(@attempt.order.key()) is some(best) and best <= @attempt.presses.size
+  @record.best(@attempt.order.best_key) is some(best) and best <= @attempt.presses.size
 }
 
 // The press whose pieces are still falling. It's only for show, since a press counts at once.
@@ -221,7 +221,9 @@ fn save_record() {
 // `all` has the backups that couldn't be saved too, so after a failure they're all set again.
 fn back_up_bests() {
   for best in @record.bests() {
-    if @backups.has_failed or not @backups.all.has(best.key()) { @backups.set(best.key(), best) }
+    if @backups.has_failed or not @backups.all.has(best.backup_name()) {
+      @backups.set(best.backup_name(), best)
+    }
   }
 }
 

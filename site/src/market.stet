@@ -31,7 +31,7 @@ pub fn order_for(day: Date, tries: Size = most_tries) -> Order {
   claim is_fewest(result.mortar(), result.par)
 
   // Its best is never taken for a made order's.
-  claim not result.key().starts_with("made:")
+  claim not result.best_key.starts_with("made:")
 
   var chance = random.new(day.day_number())
   par = between(edit chance, 4, 7)
@@ -47,12 +47,12 @@ pub fn order_for(day: Date, tries: Size = most_tries) -> Order {
 }
 
 fn market_order(day: Date, mortar: Mortar, par: Size) -> Order {
-  Order {
+  Order.titled(
     title: "{day.day} {months.words().list()[day.month - 1]} {day.year}",
     note: "A new sack of stone comes to market every day, and every painter gets the same one.",
     par,
     columns: mortar.columns,
-  }
+  )
 }
 
 // Its jars want more than they could ever get, so that a search of it goes on to the end.

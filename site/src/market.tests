@@ -28,7 +28,7 @@ test "far-off days have orders too" {
 
 test "a day always has the same order, and the next day has another" {
   order = order_for(day("2027-01-08"))
-  expect order.title == "8 January 2027"
+  expect order.title == "8 January 2027" and order.best_key == order.title
   expect order == order_for(day("2027-01-08"))
   expect order.columns != order_for(day("2027-01-09")).columns
 }

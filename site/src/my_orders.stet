@@ -37,7 +37,7 @@ pub view MyOrders() {
       </p>
     } else {
       <ul class="list">
-        for listing in saved_shelf.listings key listing.draft.key() {
+        for listing in saved_shelf.listings key listing.draft.stones_id() {
           <Entry listing={listing} on.remove={remove(listing)}/>
         }
       </ul>
@@ -54,7 +54,7 @@ view Entry(listing: Listing, on.remove) {
       <strong><bdi>{draft.name()}</bdi></strong>
       <small>
         "Par {listing.par}"
-        if game.record.best(draft.key()) is some(best) { ", Best {best}" }
+        if game.record.best(draft.stones_id()) is some(best) { ", Best {best}" }
       </small>
       <span class="open">"Open"<Icon name={icons.chevron_right}/></span>
     </button>

@@ -330,8 +330,9 @@ data OldBookmark is Json {
 
 test "version 4's made presses are found by their stones, and version 3 can pass them over" {
   one = drafted("solid g5 g2 g7 | jar 3x3 b8 b5 b10", title: "One")
-  var bookmark =
-    bookmark_in(`{"choice":{"feather":1},"presses":[0],"made_presses":{"` + one.key() + `":[2,1]}}`)
+  var bookmark = bookmark_in(
+    `{"choice":{"feather":1},"presses":[0],"made_presses":{"` + one.stones_id() + `":[2,1]}}`
+  )
   bookmark.move_to(:made(drafted("solid g5 g2 g7 | jar 2x3 b8 b5 b10", title: "One")))
   expect bookmark.older_presses_in(:made(Draft { ..one, title: "Three" })) == [2, 1]
   expect bookmark.older_presses_in(bookmark.latest()).is_empty()

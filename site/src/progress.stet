@@ -4,7 +4,7 @@ import json { Json }
 import storage
 import widgets/toasts
 import ./bookmark { Bookmark }
-import ./choice { Choice, keys_follow_orders }
+import ./choice { Choice, presses_keys_follow_orders }
 import ./stamp { Stamp, stamp_after }
 
 data Progress { presses: List<Size>, at: Stamp }
@@ -14,14 +14,14 @@ Progress is Json { is_saved = true }
 // presses that it found, so it can't take a move that another tab has made meanwhile.
 type Kind = played | cleared
 
-fn key_for(kind: Kind, choice: Choice) -> Text { "{kind.name}/{choice.key()}" }
+fn key_for(kind: Kind, choice: Choice) -> Text { "{kind.name}/{choice.presses_key()}" }
 
 // Saving one order's presses never writes over another's.
 pub proof fn keys_differ(kind: Kind, one: Choice, other_kind: Kind, other: Choice) {
   claim (key_for(kind, one) == key_for(other_kind, other))
     == (kind == other_kind and one.is_same_order(other))
 
-  keys_follow_orders(one, other)
+  presses_keys_follow_orders(one, other)
 }
 
 // It's only read as an order opens, so each tab plays its own game.

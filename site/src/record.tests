@@ -20,6 +20,7 @@ test "the next order is an unfilled one, then one that's over par, and at last n
 
 test "no two orders share a title, which is what a best is kept under" {
   expect Set.of(orders.map(order => copy order.title)).size == orders.size
+  expect orders.all(order => order.best_key == order.title)
 }
 
 test "one press over par paints a feather, par gilds it, and no other feather changes" {
@@ -41,12 +42,12 @@ test "a made order with a feather's title and stones has a best of its own, unde
   var record = Record()
   record.enter(Attempt.resumed(made(stones, "A First Pinch"), [0, 0]))
   expect record.count(:unfilled) == 18
-  expect record.best(made(stones, "Another").key()) == 2
-  expect record.best(made("solid g3 g4 g3 | jar 2x3 b9 b7 b6", "A First Pinch").key()) is none
+  expect record.best(made(stones, "Another").best_key) == 2
+  expect record.best(made("solid g3 g4 g3 | jar 2x3 b9 b7 b6", "A First Pinch").best_key) is none
 }
 
-// If this fails, players' saved presses and bests no longer fit: mend Draft.key.
+// If this fails, players' saved presses and bests no longer fit: mend Draft.stones_id.
 test "a made order's presses and best are saved under this key" {
-  expect drafted("solid g5 g2 | pail 2 g7 | jar 1x3 b8 b5").key()
+  expect drafted("solid g5 g2 | pail 2 g7 | jar 1x3 b8 b5").stones_id()
     == "made:owIEfPq0ogImX_z6wAAJBcAACQLAtMuhAiZf_PrAAAkHwSvsAqICJl_8-sA2dwjANncFwn9jAwE"
 }

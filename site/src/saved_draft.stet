@@ -8,7 +8,7 @@ data Revision { draft: Draft, at: Stamp }
 Revision is Json
 
 // Each has a backup of its own, so an earlier one is never written over a later.
-fn Revision.key(self) -> Text { "{@at}" }
+fn Revision.backup_name(self) -> Text { "{@at}" }
 
 // The slot's time is kept apart from it, so that a tab on an older version still shares the draft.
 // A crash can take both back, and the backups outlast that.
@@ -40,8 +40,8 @@ pub fn save(take changed: Draft) {
   revision = Revision { draft: changed, at: stamp_after(@latest?.at else 0, Clock.now()) }
   @saved.set(changed)
   if not @saved.has_failed { @saved_at.set(revision.at) }
-  for key in @backups.all.keys() { @backups.remove(key) }
-  @backups.set(revision.key(), revision)
+  for name in @backups.all.keys() { @backups.remove(name) }
+  @backups.set(revision.backup_name(), revision)
 }
 
 // That's either a copy that nobody has changed yet, or the draft that an older version saved.
@@ -49,5 +49,5 @@ task back_up_first_draft {
   run while not @backups.is_loading and not @backups.is_unavailable and @backups.all.is_empty()
   restart on @latest
 
-  if @latest is some(first) { @backups.set(first.key(), first) }
+  if @latest is some(first) { @backups.set(first.backup_name(), first) }
 }

@@ -50,7 +50,7 @@ pub fn retry_failed_saves() {
 
 fn save(listing: Listing) {
   save_in_slot([listing])
-  @backups.set(listing.key(), listing)
+  @backups.set(listing.backup_name(), listing)
 }
 
 fn save_in_slot(changes: List<Listing>) {
@@ -60,12 +60,12 @@ fn save_in_slot(changes: List<Listing>) {
 // `all` has the backups that couldn't be saved too, so after a failure they're all set again.
 fn back_up() {
   for _, listing in @shelf.latest {
-    key = listing.key()
-    if @backups.has_failed or not @backups.all.has(key) { @backups.set(key, listing) }
+    name = listing.backup_name()
+    if @backups.has_failed or not @backups.all.has(name) { @backups.set(name, listing) }
   }
 
-  outdated = @backups.all.values().filter(backup => @shelf.has_outdated(backup))
-  for backup in outdated { @backups.remove(backup.key()) }
+  outdated = @backups.all.values().filter(backup => @shelf.has_later_change(backup))
+  for backup in outdated { @backups.remove(backup.backup_name()) }
 }
 
 // This takes in what an older version listed. Once that has times, a tab that's still on that

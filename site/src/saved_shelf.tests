@@ -24,7 +24,7 @@ test "an order that's opened is listed first, even if the clock has been put bac
 
   first = open_muted()
   for listing in [pinch, other] {
-    first.store_file("listings/{listing.key()}", json.encode(listing))
+    first.store_file("listings/{listing.backup_name()}", json.encode(listing))
   }
 
   if each(true, false) {
@@ -36,5 +36,5 @@ test "an order that's opened is listed first, even if the clock has been put bac
   expect listed(tab) == ["A First Pinch: Par 2", "What Is Left: Par 3"]
 
   // A backup goes once there's a later one.
-  expect tab.stored_file("listings/{pinch.key()}") is none
+  expect tab.stored_file("listings/{pinch.backup_name()}") is none
 }

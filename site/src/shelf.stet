@@ -17,16 +17,17 @@ pub data Listing {
 pub Listing is Json
 
 // Each change has a backup of its own, so an earlier one is never written over a later.
-pub fn Listing.key(self) -> Text { "{@changed_at} {@draft.key()}" }
+pub fn Listing.backup_name(self) -> Text { "{@changed_at} {@draft.stones_id()}" }
 
-// Each order's latest listing, by its draft's key.
+// Each order's latest listing, by its draft's `stones_id`.
 pub type Shelf { pub readonly latest: Map<Text, Listing> }
-  claim every key, listing in @latest { listing.draft.key() == key }
+  claim every id, listing in @latest { listing.draft.stones_id() == id }
 
 pub fn Shelf.new(listings: [Listing]) -> Shelf {
   // No order is lost, and each has its latest change.
   claim every listing in listings {
-    result.latest.get(listing.draft.key()) is some(kept) and kept.changed_at >= listing.changed_at
+    result.latest.get(listing.draft.stones_id()) is some(kept)
+      and kept.changed_at >= listing.changed_at
   }
 
   // None is made up.
@@ -38,42 +39,44 @@ pub fn Shelf.new(listings: [Listing]) -> Shelf {
 }
 
 fn Shelf.enter(edit self, listing: Listing) {
-  spec key = listing.draft.key()
-  spec earlier = (old @latest).get(key)
-  claim @latest.get(key)
+  spec id = listing.draft.stones_id()
+  spec earlier = (old @latest).get(id)
+  claim @latest.get(id)
     == if earlier is some(kept) and kept.changed_at >= listing.changed_at { kept } else { listing }
   claim every other: Text {
-    other == key or @latest.get(other) == (old @latest).get(other)
+    other == id or @latest.get(other) == (old @latest).get(other)
   }
 
-  if not @has_seen(listing) { @latest[listing.draft.key()] = listing }
+  if not @has_same_or_later_change(listing) { @latest[listing.draft.stones_id()] = listing }
 }
 
-// Whether it has this change to the order, or a later one.
-fn Shelf.has_seen(self, listing: Listing) -> Bool {
-  @latest.get(listing.draft.key()) is some(kept) and kept.changed_at >= listing.changed_at
+fn Shelf.has_same_or_later_change(self, listing: Listing) -> Bool {
+  @latest.get(listing.draft.stones_id()) is some(kept) and kept.changed_at >= listing.changed_at
 }
 
-pub fn Shelf.has_outdated(self, listing: Listing) -> Bool {
-  @latest.get(listing.draft.key()) is some(kept) and kept.changed_at > listing.changed_at
+pub fn Shelf.has_later_change(self, listing: Listing) -> Bool {
+  @latest.get(listing.draft.stones_id()) is some(kept) and kept.changed_at > listing.changed_at
 }
 
 // What "My orders" shows.
 pub fn Shelf.listings(self) -> List<Listing> {
   claim every listing: Listing {
-    result.has(listing) == (@latest.get(listing.draft.key()) == listing and not listing.is_removed)
+    result.has(listing)
+      == (@latest.get(listing.draft.stones_id()) == listing and not listing.is_removed)
   }
 
   // Each order is there once, and the latest is first.
   claim result.strictly_sorted(is_above)
 
-  @latest.values().filter(it => not it.is_removed).sorted_by(it => (-it.opened_at, it.draft.key()))
+  @latest.values()
+    .filter(it => not it.is_removed)
+    .sorted_by(it => (-it.opened_at, it.draft.stones_id()))
 }
 
-// Orders that were opened at the same instant go by their keys, so that every tab agrees.
+// Orders that were opened at the same instant go by their ids, so that every tab agrees.
 spec fn is_above(one: Listing, other: Listing) -> Bool {
   one.opened_at > other.opened_at
-    or (one.opened_at == other.opened_at and one.draft.key() < other.draft.key())
+    or (one.opened_at == other.opened_at and one.draft.stones_id() < other.draft.stones_id())
 }
 
 fn Shelf.next_stamp(self, now: Moment) -> Stamp {
@@ -99,9 +102,10 @@ pub fn Shelf.removal(self, listing: Listing, now: Moment) -> Listing {
 
 pub fn Shelf.return_of(self, listing: Listing, now: Moment) -> Listing? {
   // Nothing changes if the order has been listed again.
-  claim (result is none) == any listed in @listings() { listed.draft.key() == listing.draft.key() }
+  claim (result is none)
+    == any listed in @listings() { listed.draft.stones_id() == listing.draft.stones_id() }
 
-  if @latest.get(listing.draft.key()) is some(kept) and not kept.is_removed { return none }
+  if @latest.get(listing.draft.stones_id()) is some(kept) and not kept.is_removed { return none }
   Listing { ..listing, changed_at: @next_stamp(now) }
 }
 
@@ -112,7 +116,7 @@ fn Shelf.listings_after(self, change: Listing) -> List<Listing> {
 }
 
 spec fn Shelf.others(self, draft: Draft) -> [Listing] {
-  @listings().filter(it => it.draft.key() != draft.key())
+  @listings().filter(it => it.draft.stones_id() != draft.stones_id())
 }
 
 // Whatever the clock says, it's listed once, and first, and the others stay as they were.

@@ -23,7 +23,7 @@ pub fn lose_local_bests(tab: BrowserTab) {
 // Saves an open order and its presses as today's page would. Rows are numbered from 0 here.
 pub fn save_position(tab: BrowserTab, choice: Choice, presses: List<Size> = []) {
   played = json.fill(`{"presses": ?, "at": ?}`, presses, Clock.now().ms())
-  tab.store(:local, "played/{choice.key()}", played)
+  tab.store(:local, "played/{choice.presses_key()}", played)
   tab.store(:local, "bookmark", json.fill(`{"open": ?}`, choice))
 }
 
