@@ -10,6 +10,7 @@ import ./my_orders { MyOrders, MyOrdersButton }
 import ./orders { orders }
 import ./panel
 import ./peacock { Painting }
+import ./saved_bests
 import ./sharing { CopyLink }
 import ./sound
 import ./words { Verdict }
@@ -81,7 +82,7 @@ view OrderCard() {
     <dl>
       <div><dt>"Presses"</dt><dd>"{game.attempt.presses.size}"</dd></div>
       <div><dt>"Par"</dt><dd>"{order.par}"</dd></div>
-      if game.record.best(order.best_key) is some(best) {
+      if saved_bests.record.best(order.best_key) is some(best) {
         <div><dt>"Best"</dt><dd>"{best}"</dd></div>
       }
     </dl>
@@ -136,7 +137,7 @@ view Ending(verdict: Verdict) {
       <p>{verdict.detail}</p>
       if game.outcome == :filled
           and game.choice is :feather(_)
-          and game.record.count(:unfilled) == 0 {
+          and saved_bests.record.count(:unfilled) == 0 {
         <p><strong>"The peacock is finished!"</strong></p>
       }
     </div>

@@ -1,6 +1,5 @@
 // The game that's being played, and all that can be done to it.
 import locale
-import storage
 import time { Date }
 import ./advice { Advice, advise }
 import ./appraisal { order_from }
@@ -9,19 +8,14 @@ import ./choice { Choice }
 import ./draft { Draft }
 import ./orders { Order }
 import ./panel
-import ./progress
-import ./record { Best, Record }
+import ./saved_bests
+import ./saved_bookmark
+import ./saved_presses
 import ./saved_shelf
 import ./sound
 import ./stroke { Stroke }
 
 const tumble_time = 900ms
-
-// The slot is there as soon as the page opens, but a crash or a race between tabs can take its
-// latest saves. The backups outlast both, and come a moment later.
-live saved_record = storage.slot("record", Record())
-live backups = storage.records<Best>("bests")
-pub live record = @saved_record.value.restored(@backups.all.values())
 
 pub var choice = left_off()
 pub var attempt = saved_attempt(@choice, @choice.order())
@@ -39,7 +33,7 @@ pub live next_day = @choice.next_day(@today)
 
 // However the order came to be filled, it has been entered among the bests.
 tested claim if @outcome == :filled {
-  @record.best(@attempt.order.best_key) is some(best) and best <= @attempt.presses.size
+  saved_bests.record.best(@attempt.order.best_key) is some(best) and best <= @attempt.presses.size
 }
 
 // The press whose pieces are still falling. It's only for show, since a press counts at once.
@@ -75,12 +69,12 @@ pub var hint: Advice? = none
 
 // What's saved may have been damaged, so a made order is judged again.
 fn left_off() -> Choice {
-  latest = progress.latest_choice()
+  latest = saved_bookmark.bookmark.latest()
   if latest is :made(draft) and order_from(draft) is none { :feather(0) } else { latest }
 }
 
 fn saved_attempt(chosen: Choice, order: Order) -> Attempt {
-  Attempt.resumed(order, progress.presses_in(chosen))
+  Attempt.resumed(order, saved_presses.presses_in(chosen))
 }
 
 pub fn ask_for_hint() { @hint = advise(@attempt) }
@@ -137,7 +131,8 @@ pub fn open_made(draft: Draft) -> Bool {
   if chosen.is_same_order(@choice) and @outcome != :filled {
     @choice = chosen
     @attempt.retitle(order.title)
-    progress.move_to(chosen)
+    saved_presses.retry_failed_saves()
+    saved_bookmark.move_to(chosen)
   } else {
     switch_to(chosen, order)
   }
@@ -152,7 +147,7 @@ fn switch_to(chosen: Choice, order: Order) {
   @attempt = saved_attempt(chosen, order)
   if @outcome == :filled {
     @attempt = Attempt(@attempt.order)
-    progress.clear(chosen)
+    saved_presses.clear(chosen)
   }
 
   after_change()
@@ -178,7 +173,7 @@ pub fn open_next_day() {
 // Once there's nothing to add to the peacock, the market goes back day by day.
 pub fn open_next() {
   match @choice {
-    :feather(index) => if @record.order_after(index) is some(next) {
+    :feather(index) => if saved_bests.record.order_after(index) is some(next) {
       open(:feather(next))
     } else {
       open_market()
@@ -189,7 +184,7 @@ pub fn open_next() {
 }
 
 fn after_move() {
-  progress.keep(@choice, @attempt.presses)
+  saved_presses.keep(@choice, @attempt.presses)
   after_change()
 }
 
@@ -203,37 +198,16 @@ fn after_change() {
   height = @mortar.height()
   @aims.retain(it => it.row < height)
 
-  save_record()
+  enter_if_filled()
+  saved_bests.retry_failed_saves()
   saved_shelf.retry_failed_saves()
-  progress.move_to(@choice)
+  saved_presses.retry_failed_saves()
+  saved_bookmark.move_to(@choice)
 }
 
-// Entering an unfilled attempt changes nothing, but it tries a failed save again.
-fn save_record() {
-  current = @attempt
-  if @outcome == :filled or @saved_record.has_failed {
-    @saved_record.change(it => it.enter(current))
-  }
-
-  if @backups.has_failed { back_up_bests() }
-}
-
-// `all` has the backups that couldn't be saved too, so after a failure they're all set again.
-fn back_up_bests() {
-  for best in @record.bests() {
-    if @backups.has_failed or not @backups.all.has(best.backup_name()) {
-      @backups.set(best.backup_name(), best)
-    }
-  }
-}
-
-// This takes in the bests that an older version saved, even one that's still open in another tab.
-task back_up_new_bests {
-  run while not @backups.is_loading
-  restart on @record
-
-  back_up_bests()
+fn enter_if_filled() {
+  if @outcome == :filled { saved_bests.enter(@attempt) }
 }
 
 // The page may open on a filled order whose presses were saved, but not its best.
-task enter_resumed_attempt { save_record() }
+task enter_resumed_attempt { enter_if_filled() }

@@ -3,6 +3,7 @@ import icons { Icon }
 import widgets/dialog
 import ./game
 import ./panel
+import ./saved_bests
 import ./saved_shelf
 import ./shelf { Listing }
 
@@ -54,7 +55,7 @@ view Entry(listing: Listing, on.remove) {
       <strong><bdi>{draft.name()}</bdi></strong>
       <small>
         "Par {listing.par}"
-        if game.record.best(draft.stones_id()) is some(best) { ", Best {best}" }
+        if saved_bests.record.best(draft.stones_id()) is some(best) { ", Best {best}" }
       </small>
       <span class="open">"Open"<Icon name={icons.chevron_right}/></span>
     </button>

@@ -2,6 +2,7 @@
 import ./game
 import ./orders { orders }
 import ./record { Medal }
+import ./saved_bests
 
 // The tail has three fans, which are drawn from the back. Each holds a run of the orders.
 table Fan | first: Size | feathers: Size | reach: F64 | spread: F64 {
@@ -17,7 +18,7 @@ table medal_words(medal: Medal) -> Str {
 }
 
 pub view Painting() {
-  unfilled = game.record.count(:unfilled)
+  unfilled = saved_bests.record.count(:unfilled)
 
   <figure class.finished={unfilled == 0}>
     <svg viewBox="-220 -230 440 302" role="group" aria-label="Choose an order">
@@ -35,7 +36,7 @@ pub view Painting() {
         "Each order paints a feather. Par gilds it."
       } else {
         if unfilled == 0 { "Finished! " }
-        "{orders.size - unfilled} of {orders.size} painted, {game.record.count(:perfect)} gilded"
+        "{orders.size - unfilled} of {orders.size} painted, {saved_bests.record.count(:perfect)} gilded"
       }
     </figcaption>
   </figure>
@@ -43,7 +44,7 @@ pub view Painting() {
 
 // The feathers overlap, so the button is just the eye, though a click anywhere on one will do.
 view Feather(index: Size, reach: F64, angle: F64) {
-  medal = game.record.medal(orders[index])
+  medal = saved_bests.record.medal(orders[index])
 
   <g
     class="feather {medal.name}"

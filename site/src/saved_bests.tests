@@ -33,6 +33,7 @@ test "a best that couldn't be saved is saved with the next move that can be" {
   press_rows(tab, [1, 1])
   tab.set_storage_full(false)
   tab.click("Next order")
+  expect tab.stored(:local, "record") == `{"fewest":{"A First Pinch":2}}`
   if each(false, true) { lose_local_bests(tab) }
   tab.reload()
   expect tab.is_visible("What Is Left") and feathers(tab, "perfect") == ["1"]

@@ -1,4 +1,4 @@
-// Keeps the draft that all tabs share.
+// Keeps the draft that all tabs share, in a slot and in backups (see saving.stet).
 import json { Json }
 import storage
 import ./draft { Draft }
@@ -7,15 +7,13 @@ import ./stamp { Stamp, stamp_after }
 data Revision { draft: Draft, at: Stamp }
 Revision is Json
 
-// Each has a backup of its own, so an earlier one is never written over a later.
 fn Revision.backup_name(self) -> Text { "{@at}" }
 
-// The slot's time is kept apart from it, so that a tab on an older version still shares the draft.
-// A crash can take both back, and the backups outlast that.
-live saved = storage.slot<Draft?>("draft", none)
-live saved_at = storage.slot<Stamp>("draft_changed_at", 0)
+// The draft's time has a slot of its own, so that a tab on an older version still shares the draft.
+live slot = storage.slot<Draft?>("draft", none)
+live time_slot = storage.slot<Stamp>("draft_changed_at", 0)
 live backups = storage.records<Revision>("drafts")
-live latest = latest_of(@saved.value, @saved_at.value, @backups.all.values())
+live latest = latest_of(@slot.value, @time_slot.value, @backups.all.values())
 
 // Until the backups have come, `draft` may be out of date, and mustn't be shown or changed.
 pub live is_loading = @backups.is_loading
@@ -33,13 +31,13 @@ fn latest_of(in_slot: Draft?, at: Stamp, backups: [Revision]) -> Revision? {
 
 // The first draft gets no time, so it can't replace one whose backup the browser wouldn't read.
 pub fn start_with(take first: Draft) {
-  if @draft is none { @saved.set(first) }
+  if @draft is none { @slot.set(first) }
 }
 
 pub fn save(take changed: Draft) {
   revision = Revision { draft: changed, at: stamp_after(@latest?.at else 0, Clock.now()) }
-  @saved.set(changed)
-  if not @saved.has_failed { @saved_at.set(revision.at) }
+  @slot.set(changed)
+  if not @slot.has_failed { @time_slot.set(revision.at) }
   for name in @backups.all.keys() { @backups.remove(name) }
   @backups.set(revision.backup_name(), revision)
 }

@@ -1,7 +1,8 @@
-// Keeps the list of made orders.
+// Keeps the list of made orders, in a slot and in backups (see saving.stet).
 import json { Json }
 import storage
 import ./draft { Draft }
+import ./saving
 import ./shelf { Listing, Shelf }
 
 data SavedShelf { listings: List<Listing> = [] }
@@ -15,11 +16,9 @@ fn SavedShelf.stamped(self) -> List<Listing> {
   })
 }
 
-// The slot is there as soon as the page opens, but a crash or a race between tabs can take its
-// latest saves. The backups outlast both, and come a moment later.
-live saved = storage.slot("shelf", SavedShelf {})
+live slot = storage.slot("shelf", SavedShelf {})
 live backups = storage.records<Listing>("listings")
-live shelf = Shelf(@saved.value.stamped() + @backups.all.values())
+live shelf = Shelf(@slot.value.stamped() + @backups.all.values())
 pub live listings = @shelf.listings()
 
 pub action put_first(draft: Draft, par: Size) {
@@ -44,7 +43,7 @@ pub fn put_back(listing: Listing) {
 }
 
 pub fn retry_failed_saves() {
-  if @saved.has_failed { save_in_slot([]) }
+  if @slot.has_failed { save_in_slot([]) }
   if @backups.has_failed { back_up() }
 }
 
@@ -54,16 +53,11 @@ fn save(listing: Listing) {
 }
 
 fn save_in_slot(changes: List<Listing>) {
-  @saved.change(it => it.listings = Shelf(it.stamped() + changes).latest.values())
+  @slot.change(it => it.listings = Shelf(it.stamped() + changes).latest.values())
 }
 
-// `all` has the backups that couldn't be saved too, so after a failure they're all set again.
 fn back_up() {
-  for _, listing in @shelf.latest {
-    name = listing.backup_name()
-    if @backups.has_failed or not @backups.all.has(name) { @backups.set(name, listing) }
-  }
-
+  saving.back_up(@backups, @shelf.latest.values(), it => it.backup_name())
   outdated = @backups.all.values().filter(backup => @shelf.has_later_change(backup))
   for backup in outdated { @backups.remove(backup.backup_name()) }
 }
@@ -74,6 +68,6 @@ task back_up_new_listings {
   run while not @backups.is_loading
   restart on @shelf
 
-  if @saved.value.listings.any(listing => listing.opened_at == 0) { save_in_slot([]) }
+  if @slot.value.listings.any(listing => listing.opened_at == 0) { save_in_slot([]) }
   back_up()
 }

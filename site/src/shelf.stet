@@ -16,7 +16,6 @@ pub data Listing {
 
 pub Listing is Json
 
-// Each change has a backup of its own, so an earlier one is never written over a later.
 pub fn Listing.backup_name(self) -> Text { "{@changed_at} {@draft.stones_id()}" }
 
 // Each order's latest listing, by its draft's `stones_id`.

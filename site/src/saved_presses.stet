@@ -1,10 +1,9 @@
-// Keeps the open order, and each order's presses. A tab may not have heard of another's latest
-// saves, so each order has keys of its own in storage, and only a move writes its presses.
+// Keeps each order's presses (see saving.stet). They have no backups, so to be safe from other tabs
+// each order has keys of its own in local storage, and only a move writes its presses.
 import json { Json }
-import storage
 import widgets/toasts
-import ./bookmark { Bookmark }
 import ./choice { Choice, presses_keys_follow_orders }
+import ./saved_bookmark
 import ./stamp { Stamp, stamp_after }
 
 data Progress { presses: List<Size>, at: Stamp }
@@ -24,13 +23,8 @@ pub proof fn keys_differ(kind: Kind, one: Choice, other_kind: Kind, other: Choic
   presses_keys_follow_orders(one, other)
 }
 
-// It's only read as an order opens, so each tab plays its own game.
-live saved_bookmark = storage.slot("bookmark", Bookmark())
-
 // What storage has refused, by key.
 var unsaved = Map<Text, Progress>()
-
-pub fn latest_choice() -> Choice { @saved_bookmark.value.latest() }
 
 pub fn presses_in(choice: Choice) -> List<Size> { progress_in(choice).presses }
 
@@ -43,18 +37,15 @@ pub fn clear(choice: Choice) {
   write(key_for(:cleared, choice), Progress { presses: [], at: progress_in(choice).at })
 }
 
-// It also tries any failed saves again.
-pub fn move_to(choice: Choice) {
+pub fn retry_failed_saves() {
   for key, progress in replace(edit @unsaved, Map()) {
     if is_newer(progress, key) { write(key, progress) }
   }
-
-  @saved_bookmark.change(it => it.move_to(choice))
 }
 
 fn progress_in(choice: Choice) -> Progress {
   played = read(key_for(:played, choice))
-    else Progress { presses: @saved_bookmark.value.older_presses_in(choice), at: 0 }
+    else Progress { presses: saved_bookmark.bookmark.older_presses_in(choice), at: 0 }
   if read(key_for(:cleared, choice)) is some(cleared) and cleared.at == played.at {
     cleared
   } else {
@@ -82,9 +73,9 @@ fn write(key: Str, progress: Progress) {
   if not Storage.set(:local, key, json.encode(progress)) { @unsaved[key] = progress }
 }
 
-// The slot says the same by itself, if it has failed too.
+// The bookmark's slot says the same by itself, if it has failed too.
 task tell_of_unsaved_presses {
-  run while not @unsaved.is_empty() and not @saved_bookmark.has_failed
+  run while not @unsaved.is_empty() and not saved_bookmark.has_failed
 
   _ = await toasts.show_with_button(
     "Your changes couldn't be saved on this device.",
