@@ -101,7 +101,7 @@ def the_longest_links_are_made_and_read_in_time(profile, address):
 
 
 def version_5s_listing(n):
-    """It has no times. The versions are listed in site/src/older_saves.tests."""
+    """It has no times. The versions are listed in site/src/older_saves.stet."""
     columns = f"solid 2 {n % 10 + 1} {n // 10 % 10 + 1} {n // 100 + 1} | jar 2 1 4"
     return {"draft": draft(columns), "par": 1}
 

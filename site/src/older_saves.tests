@@ -1,19 +1,9 @@
-// What older versions saved still opens. The saves that are written out here are never edited: if a
-// test fails, mend the code that reads them. The versions are numbered by what each one added.
-//
-// 1. The bookmark, with the open order and its presses, and the bests.
-// 2. The other orders' presses, in the bookmark.
-// 3. Backups of the bests.
-// 4. Made orders, with their presses in the bookmark, the draft, the list and long links.
-// 5. Short links.
-// 6. Today's forms: keys for each order's presses, and times and backups for the draft and the
-//    list.
+// What older versions saved still opens. older_saves.stet lists the versions. The saves that are
+// written out here are never edited: if a test fails, mend the code that reads them.
 import json { Json }
 import test_tabs { BrowserTab, css, open_blank_tab, open_tab, wait }
 import time { Date }
 import ./bookmark { Bookmark }
-import ./choice { Choice }
-import ./draft { Draft }
 import ./test_helpers/editing { appraisal, listed, show_list }
 import ./test_helpers/opening { link_a, link_b, long_link_b, open_muted }
 import ./test_helpers/playing { card, feathers, jars, press_rows, scores, stack }

@@ -2,7 +2,7 @@
 import json { Json }
 import storage
 import ./draft { Draft }
-import ./stamp { Stamp, stamp_after }
+import ./stamp { Stamp, stamp_after, undated }
 
 data Revision { draft: Draft, at: Stamp }
 Revision is Json
@@ -11,7 +11,7 @@ fn Revision.backup_name(self) -> Text { "{@at}" }
 
 // The draft's time has a slot of its own, so that a tab on an older version still shares the draft.
 live slot = storage.slot<Draft?>("draft", none)
-live time_slot = storage.slot<Stamp>("draft_changed_at", 0)
+live time_slot = storage.slot<Stamp>("draft_changed_at", undated)
 live backups = storage.records<Revision>("drafts")
 live latest = latest_of(@slot.value, @time_slot.value, @backups.all.values())
 
@@ -29,13 +29,13 @@ fn latest_of(in_slot: Draft?, at: Stamp, backups: [Revision]) -> Revision? {
   }
 }
 
-// The first draft gets no time, so it can't replace one whose backup the browser wouldn't read.
+// The first draft stays undated, so it can't replace one whose backup the browser wouldn't read.
 pub fn start_with(take first: Draft) {
   if @draft is none { @slot.set(first) }
 }
 
 pub fn save(take changed: Draft) {
-  revision = Revision { draft: changed, at: stamp_after(@latest?.at else 0, Clock.now()) }
+  revision = Revision { draft: changed, at: stamp_after(@latest?.at else undated, Clock.now()) }
   @slot.set(changed)
   if not @slot.has_failed { @time_slot.set(revision.at) }
   for name in @backups.all.keys() { @backups.remove(name) }

@@ -4,7 +4,7 @@ import json { Json }
 import widgets/toasts
 import ./choice { Choice, presses_keys_follow_orders }
 import ./saved_bookmark
-import ./stamp { Stamp, stamp_after }
+import ./stamp { Stamp, stamp_after, undated }
 
 data Progress { presses: List<Size>, at: Stamp }
 Progress is Json { is_saved = true }
@@ -45,7 +45,7 @@ pub fn retry_failed_saves() {
 
 fn progress_in(choice: Choice) -> Progress {
   played = read(key_for(:played, choice))
-    else Progress { presses: saved_bookmark.bookmark.older_presses_in(choice), at: 0 }
+    else Progress { presses: saved_bookmark.bookmark.older_presses_in(choice), at: undated }
   if read(key_for(:cleared, choice)) is some(cleared) and cleared.at == played.at {
     cleared
   } else {

@@ -2,23 +2,16 @@
 import json { Json }
 import storage
 import ./draft { Draft }
+import ./older_saves
 import ./saving
 import ./shelf { Listing, Shelf }
 
 data SavedShelf { listings: List<Listing> = [] }
 SavedShelf is Json
 
-// Older versions saved no times, and put the latest order first.
-fn SavedShelf.stamped(self) -> List<Listing> {
-  List.filled_by(@listings.size, at => {
-    listing = @listings[at]
-    if listing.opened_at == 0 { Listing { ..listing, opened_at: -1 - at } } else { listing }
-  })
-}
-
 live slot = storage.slot("shelf", SavedShelf {})
 live backups = storage.records<Listing>("listings")
-live shelf = Shelf(@slot.value.stamped() + @backups.all.values())
+live shelf = Shelf(older_saves.dated(@slot.value.listings) + @backups.all.values())
 pub live listings = @shelf.listings()
 
 pub action put_first(draft: Draft, par: Size) {
@@ -53,7 +46,7 @@ fn save(listing: Listing) {
 }
 
 fn save_in_slot(changes: List<Listing>) {
-  @slot.change(it => it.listings = Shelf(it.stamped() + changes).latest.values())
+  @slot.change(it => it.listings = Shelf(older_saves.dated(it.listings) + changes).latest.values())
 }
 
 fn back_up() {
@@ -68,6 +61,6 @@ task back_up_new_listings {
   run while not @backups.is_loading
   restart on @shelf
 
-  if @slot.value.listings.any(listing => listing.opened_at == 0) { save_in_slot([]) }
+  if @slot.value.listings.any(older_saves.is_undated) { save_in_slot([]) }
   back_up()
 }

@@ -2,15 +2,15 @@
 // several tabs have saved can be put together in any order.
 import json { Json }
 import ./draft { Draft }
-import ./stamp { Stamp, stamp_after }
+import ./stamp { Stamp, stamp_after, undated }
 
 // The par is kept only so that listing an order takes no search. It's found again as one opens.
 // A removed order's listing stays, so that an earlier copy of it can't bring it back.
 pub data Listing {
   draft: Draft,
   par: Size,
-  opened_at: Stamp = 0,
-  changed_at: Stamp = 0,
+  opened_at: Stamp = undated,
+  changed_at: Stamp = undated,
   is_removed: Bool = false,
 }
 
@@ -81,7 +81,7 @@ spec fn is_above(one: Listing, other: Listing) -> Bool {
 fn Shelf.next_stamp(self, now: Moment) -> Stamp {
   claim every _, listing in @latest { result > listing.changed_at and result > listing.opened_at }
 
-  var latest = 0
+  var latest = undated
   for _, listing in @latest {
     latest = max(latest, max(listing.changed_at, listing.opened_at))
   }

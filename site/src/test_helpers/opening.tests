@@ -10,7 +10,7 @@ pub const link_a = "/#AfWaeuKvbimaLf4nnrWG6HXEWpFs.2"
 pub const link_b = "/#BB8FhC5kjXrQG0_QrohFctqdw3Q.2"
 pub const link_c = "/#D7ZOaglJXpv-BIb44IkB2lo7CMpq6Cfxhrwh-lrKUuM.2"
 
-// Version 4 made this for the same order as `link_b`. The versions are listed in older_saves.tests.
+// Version 4 made this for the same order as `link_b`. The versions are listed in older_saves.stet.
 pub const long_link_b = "/#order=gmwtTddMV2hhdCBJcyBMZWZ0ogIEfPq0owImX_z6wAAJBcAACQLAAAkHwLTLowImX_z6wDZ3CMA2dwXANncKwn9jAwM.end"
 
 // `saved` is put in local storage before the page loads, and `window` is a width and a height.
