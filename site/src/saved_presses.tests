@@ -112,6 +112,20 @@ test "opening a filled order doesn't take a move that another tab has just made 
   expect card(second) == "A First Pinch, 1, 2, 2"
 }
 
+// Storage had no room for the press that filled the order, but had for its clearing. The clock has
+// been put back since, so the next press would get the very time that was cleared.
+test "a press isn't lost to the clearing of a move that was never saved" {
+  tomorrow = (Clock.now() + 24h).ms()
+  tab = open_muted(saved: [
+    ("played/feather:0", json.fill(`{"presses": [0], "at": ?}`, tomorrow)),
+    ("cleared/feather:0", json.fill(`{"presses": [], "at": ?}`, tomorrow + 1)),
+  ])
+
+  tab.press("2")
+  tab.reload()
+  expect card(tab) == "A First Pinch, 2, 2"
+}
+
 test "presses that couldn't be saved are told of, and don't replace another tab's later ones" {
   (first, second) = (open_muted(), open_muted())
   first.press("2")
