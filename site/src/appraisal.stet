@@ -90,6 +90,10 @@ pub proof fn heaps_stay_low(draft: Draft, attempt: Attempt) {
   claim attempt.mortar().has_grit()
     or every column in attempt.mortar().columns { column.stack.size <= 9 }
 
+  // The search met this position, and the draft has a par only if none that it met is too tall.
+  spec start = mortar_of(draft.stones)
+  prove attempt.order.mortar() == start
+  prove every visit in explore(start) { visit.mortar.height() <= most_rows }
   is_played_so_far(attempt, attempt.presses.size)
-  search.meets_every_play(attempt.order.mortar(), attempt.presses)
+  search.meets_every_play(start, attempt.presses)
 }

@@ -77,9 +77,8 @@ pub proof fn saved_presses_come_back(
       saves_in(stored, bookmark, other).presses()
     }
 
+  // The entry goes under a key that no other order reads.
   storage_keys_differ(:played, choice, :played, other)
-  storage_keys_differ(:played, choice, :cleared, other)
-  storage_keys_differ(:cleared, choice, :cleared, other)
 }
 
 // Clearing an order leaves it no presses, and changes no other order's.
@@ -94,8 +93,6 @@ pub proof fn cleared_presses_stay_away(
     == if other.is_same_order(choice) { [] } else { saves_in(stored, bookmark, other).presses() }
 
   storage_keys_differ(:played, choice, :played, other)
-  storage_keys_differ(:cleared, choice, :played, other)
-  storage_keys_differ(:cleared, choice, :cleared, other)
 }
 
 pub proof fn storage_keys_differ(kind: Kind, one: Choice, other_kind: Kind, other: Choice) {
