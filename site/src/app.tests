@@ -16,6 +16,20 @@ test "the first order is drawn as it's given" {
   expect tab.is_disabled("Undo") and tab.is_disabled("Start over")
 }
 
+test "the first order goes as README.md shows it" {
+  tab = open_tab("/")
+  tab.hover("Press row 1")
+  expect caption(tab) == "Row 1 breaks blue 9 into 3+6."
+  press_rows(tab, [1])
+  expect stack(tab, 2) == ["6", "7", "6"] and jars(tab) == ["1/3"] and scores(tab) == ["1", "2"]
+  tab.hover("Press row 1")
+  expect caption(tab) == "Row 1 breaks blue 6 into 3+3."
+  press_rows(tab, [1])
+  expect stack(tab, 1) == ["3", "4", "3"] and stack(tab, 2) == ["7", "6"] and jars(tab) == ["3/3"]
+  expect verdict(tab) == ["A perfect grind", "2 presses. Nobody can do it in fewer."]
+  expect scores(tab) == ["2", "2", "2"] and tab.is_visible("1 of 18 painted, 1 gilded")
+}
+
 test "a press chips the lapis and fills the jar, and Undo takes it back" {
   tab = open_tab("/")
   press_rows(tab, [2, 1])

@@ -1,5 +1,6 @@
 // How the page saves. Each thing that's saved has a file of its own: saved_bookmark, saved_presses,
-// saved_bests, saved_draft and saved_shelf.
+// saved_bests, saved_draft and saved_shelf. Only whether the sound is off is kept elsewhere, in
+// sound.stet, and older_saves.stet reads the forms that are no longer written.
 //
 // Each is kept in local storage, mostly in a *slot*, which is there as soon as the page opens. But
 // a crash can take a minute of its saves, and a tab that hasn't heard of another's save can write
