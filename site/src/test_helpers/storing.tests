@@ -14,7 +14,14 @@ pub fn roll_back_storage(tab: BrowserTab, earlier: Map<Text, Text?>, is_heard: B
   }
 }
 
-// This is the most that a crash can take.
+// Two seconds on, the most that a crash can take is all of local storage. The page then reloads.
+pub fn crash(tab: BrowserTab) {
+  wait(2s)
+  roll_back_storage(tab, Map(), is_heard: false)
+  tab.reload()
+}
+
+// It leaves the rest of local storage, so the page comes back on the same order.
 pub fn lose_local_bests(tab: BrowserTab) {
   wait(2s)
   tab.store(:local, "record", none, is_heard: false)
@@ -34,10 +41,3 @@ pub fn resume(tab: BrowserTab, choice: Choice, presses: List<Size> = []) {
 }
 
 pub fn market_day(day: Str) -> Choice { :market(Date.parse(day) else panic("{day} isn't a date")) }
-
-// This is the most that a crash can take, two seconds on. The page then opens again.
-pub fn crash(tab: BrowserTab) {
-  wait(2s)
-  roll_back_storage(tab, Map(), is_heard: false)
-  tab.reload()
-}
